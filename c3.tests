@@ -1,4 +1,4 @@
-import ./model
+import ./tests/model
 
 expect merge([]) == :merged([])
 expect merge([[], [1], []]) == :merged([1])

@@ -11,3 +11,15 @@ pub fn merge<T: Equal + Copy + Owned>(lists: [List<T>]) -> List<T>? {
   merged.append(try merge(left.map(list => list.filter(item => item != head))))
   merged
 }
+
+// Returns the kind and its ancestors, or none if they have no order. Every kind that it reaches has
+// to be in `parents_of`, and none may inherit from itself.
+pub fn order(parents_of: Map<Text, List<Text>>, kind: Str) -> List<Text>? {
+  var lists = List<List<Text>>()
+  for parent in parents_of[kind] { lists.push(try order(parents_of, parent)) }
+  lists.push(parents_of[kind])
+
+  var whole: List<Text> = [kind]
+  whole.append(try merge(lists))
+  whole
+}

@@ -1,0 +1,74 @@
+import lineage { Declaration, Hierarchy, UnknownKind }
+import random
+import ./model
+import ./samples { hierarchy, random_declaration }
+
+expect hierarchy("A").order("A") == ["A"]
+expect hierarchy("A").order("B") fails UnknownKind { kind: "B" }
+
+test "a shared ancestor comes once, after everything that inherits from it" {
+  expect hierarchy("O; A O; B O; C A B").order("C") == ["C", "A", "B", "O"]
+}
+
+test "kinds needn't share a root" {
+  expect hierarchy("X; Y; A X; B Y; C A B").order("C") == ["C", "A", "X", "B", "Y"]
+}
+
+test "the example from the description of Python 2.3's method resolution order" {
+  kinds = hierarchy("O; A O; B O; C O; D O; E O; K1 A B C; K2 D B E; K3 D A; Z K1 K2 K3")
+  expect kinds.order("Z").join(" ") == "Z K1 K2 K3 D A B C E O"
+}
+
+test "the boats from the paper that introduced C3" {
+  kinds = hierarchy(
+    "boat; day boat; wheel boat; engineless day; multihull day; pedal_wheel engineless wheel;"
+      + "catamaran multihull; pedalo pedal_wheel catamaran"
+  )
+
+  expect kinds.order("pedalo").join(" ")
+    == "pedalo pedal_wheel engineless catamaran multihull day wheel boat"
+}
+
+test "any text is a name, and names are compared exactly" {
+  var kinds = Hierarchy.new()
+  for name in ["", "é", "É", "a b"] { kinds.declare(name) }
+  kinds.declare("all", ["a b", "É", "", "é"])
+  expect kinds.order("all") == ["all", "a b", "É", "", "é"]
+}
+
+test "a bad declaration is refused with its reason, and changes nothing" {
+  var kinds = hierarchy("A; B A")
+  before = kinds.declarations()
+  (kind, parents, message): (Str, List<Text>, Str) = each(
+    ("B", [], "can't declare B(): B(A) is already declared"),
+    ("B", ["A"], "can't declare B(A): B(A) is already declared"),
+    ("C", ["A", "X"], "can't declare C(A, X): its parent X isn't declared"),
+    ("C", ["B", "A", "B"], "can't declare C(B, A, B): it lists B twice"),
+  )
+
+  kinds.declare(kind, parents) catch refusal {
+    expect "{refusal}" == message
+    expect kinds.declarations() == before and not kinds.has("C")
+    return
+  }
+
+  panic("the declaration was accepted")
+}
+
+test "it accepts and orders kinds just as the textbook does" (seed: u64) {
+  var rng = random.new(seed), kinds = Hierarchy.new(), accepted = Map<Text, List<Text>>()
+  for number in 0..12 {
+    Declaration { kind, parents } = random_declaration(edit rng, "k{number}", accepted.keys())
+    accepted[kind] = parents
+    if model.order(accepted, kind) is none {
+      expect kinds.declare(kind, parents) fails :clash(_)
+      accepted.swap_remove(kind)
+    } else {
+      kinds.declare(kind, parents)
+    }
+  }
+
+  // These come last, to show that later declarations left the earlier ones alone.
+  expect kinds.declarations() == accepted.map((kind, parents) => Declaration { kind, parents })
+  for kind, _ in accepted { expect kinds.order(kind) == model.order(accepted, kind) }
+}
