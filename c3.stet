@@ -1,6 +1,11 @@
 // The merge at the heart of C3 linearization. It works on numbers, and knows nothing about kinds.
 
-pub type Outcome = merged(List<Int>) | stuck
+// Says that the list or declaration numbered `source` puts `first` somewhere before `second`.
+pub data Link { source: Int, first: Int, second: Int }
+
+// The links of a merge that's stuck form a ring, where each one's `second` is the next one's
+// `first`.
+pub type Outcome = merged(List<Int>) | stuck(List<Link>)
 
 // One of the lists that are being merged. The items before `at` have been placed, the one at `at`
 // is its head, and those after that are its tail.
@@ -18,7 +23,8 @@ pub fn merge(lists: [List<Int>]) -> Outcome {
     remove_head(edit queues, edit in_tails, item)
   }
 
-  if queues.all(queue => queue.head() is none) { :merged(merged) } else { :stuck }
+  unfinished = queues.find_where(queue => queue.head() is not none) else return :merged(merged)
+  :stuck(find_ring(queues, unfinished))
 }
 
 // Counts how often each item is in a tail, so that testing a head doesn't take a search.
@@ -45,5 +51,26 @@ fn remove_head(edit queues: [Queue], edit in_tails: Map<Int, Int>, item: Int) {
     if queue.head() != item { continue }
     queue.at += 1
     if queue.head() is some(next) { in_tails[next] -= 1 }
+  }
+}
+
+// Once the merge is stuck, every head is in the tail of some queue, and so waits for that queue's
+// head. Going from each queue to the one that it waits for has to come round to one again.
+fn find_ring(queues: [Queue], start: Int) -> List<Link> {
+  var holder_of = Map<Int, Int>()
+  for source, queue in reverse queues {
+    for i in queue.at + 1..queue.items.size { holder_of[queue.items[i]] = source }
+  }
+
+  var visited = Set<Int>(), links = List<Link>(), waiting = start
+  loop {
+    decreases queues.size - visited.size
+
+    if visited.position(waiting) is some(ring_start) { return links[ring_start..].reversed() }
+    visited.add(waiting)
+    second = queues[waiting].head() else panic("a queue that waits has a head")
+    waiting = holder_of[second]
+    first = queues[waiting].head() else panic("a queue with a tail has a head")
+    links.push(Link { source: waiting, first, second })
   }
 }

@@ -11,10 +11,19 @@ test "the search starts again from the first list after each item" {
   expect merge([[1, 3], [2, 1, 4]]) == :merged([2, 1, 3, 4])
 }
 
+fn ring(lists: [List<Int>]) -> List<(Int, Int, Int)> {
+  :stuck(links) = merge(lists) else panic("the lists were merged")
+  links.map(link => (link.source, link.first, link.second))
+}
+
 test "lists that disagree can't be merged" {
-  expect merge([[1, 2], [2, 1]]) is :stuck
-  expect merge([[1, 2], [2, 3], [3, 1]]) is :stuck
-  expect merge([[1, 1]]) is :stuck
+  expect ring([[1, 2], [2, 1]]) == [(0, 1, 2), (1, 2, 1)]
+  expect ring([[1, 2], [2, 3], [3, 1]]) == [(0, 1, 2), (1, 2, 3), (2, 3, 1)]
+  expect ring([[1, 1]]) == [(0, 1, 1)]
+}
+
+test "a list that only waits for the ring is left out of it" {
+  expect ring([[9], [1, 2, 9], [2, 1]]) == [(1, 1, 2), (2, 2, 1)]
 }
 
 // With so few items, the lists often overlap.
@@ -27,7 +36,13 @@ test "it agrees with the textbook merge" (drawn: List<List<Item>>) {
   for count in 0..=lists.size {
     match merge(lists[..count]) {
       :merged(merged) => expect model.merge(lists[..count]) == merged
-      :stuck => expect model.merge(lists[..count]) is none
+      :stuck(links) => {
+        expect model.merge(lists[..count]) is none and not links.is_empty()
+        for i, link in links {
+          expect model.is_before(lists[link.source], link.first, link.second)
+          expect link.second == links[(i + 1) % links.size].first
+        }
+      }
     }
   }
 }

@@ -2,7 +2,9 @@
 
 pub module
 
-import ./c3
+part clashes
+
+import ./c3 { Link }
 
 // A kind and its parents. A parent that's listed earlier takes precedence.
 pub data Declaration { kind: Text, parents: List<Text> = [] }
@@ -16,7 +18,7 @@ pub type Refusal =
   | already_declared(existing: Declaration, refused: Declaration)
   | unknown_parent(declaration: Declaration, parent: Text)
   | repeated_parent(declaration: Declaration, parent: Text)
-  | clash(Declaration)
+  | clash(Clash)
 
 Refusal is Shown {
   fn text(self) -> Text {
@@ -27,7 +29,7 @@ Refusal is Shown {
         "can't declare {declaration}: its parent {parent} isn't declared"
       :repeated_parent(declaration, parent) =>
         "can't declare {declaration}: it lists {parent} twice"
-      :clash(declaration) => "can't declare {declaration}: its ancestors have no consistent order"
+      :clash(clash) => "{clash}"
     }
   }
 }
@@ -61,7 +63,7 @@ pub fn Hierarchy.declare(edit self, kind: Str, parents: [Text] = []) fails Refus
       parents: parent_ids,
       order: [@kinds.size] + ancestors,
     }
-    :stuck => fail :clash(declaration)
+    :stuck(ring) => fail :clash(@explain(declaration, parent_ids, ring))
   }
 }
 

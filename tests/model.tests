@@ -23,3 +23,7 @@ pub fn order(parents_of: Map<Text, List<Text>>, kind: Str) -> List<Text>? {
   whole.append(try merge(lists))
   whole
 }
+
+pub fn is_before<T: Equal + Copy + Owned>(list: [T], first: T, second: T) -> Bool {
+  list.find(first) is some(at) and list[at + 1..].has(second)
+}

@@ -1,0 +1,97 @@
+import lineage { Clash, Declaration, Hierarchy }
+import random
+import ./model
+import ./samples { parse, random_declaration }
+
+// Returns the clash that the last of the declarations causes.
+fn clash_of(text: Str) -> Clash {
+  var kinds = Hierarchy.new()
+  declarations = parse(text)
+  for i, declaration in declarations {
+    kinds.declare(declaration.kind, declaration.parents) catch refusal {
+      :clash(clash) = refusal else fail refusal
+      expect i == declarations.size - 1
+      return clash
+    }
+  }
+
+  panic("every declaration was accepted")
+}
+
+fn demands_of(text: Str) -> List<Text> { clash_of(text).demands.map(demand => "{demand}") }
+
+test "two parents disagree" {
+  clash = clash_of("A; B; X A B; Y B A; Z X Y")
+  expect clash.declarations() == parse("Z X Y; X A B; Y B A")
+  expect "{clash}" == "can't declare Z(X, Y): X(A, B) lists A before B; Y(B, A) lists B before A"
+}
+
+test "a parent is listed before its own child" {
+  expect demands_of("A; B A; C A B")
+    == ["B(A) puts B before its parent A", "C(A, B) lists A before B"]
+  expect clash_of("A; B A; C A B").declarations() == parse("C A B; B A")
+}
+
+test "each step of a line of descent is named" {
+  expect clash_of("A; B A; C B; D A C").declarations() == parse("D A C; C B; B A")
+}
+
+test "the blame goes to the kinds that set the order, and not to those that inherit it" {
+  clash = clash_of("A; B; X A B; Y B A; X2 X; Y2 Y; Other; Z Other X2 Y2")
+  expect clash.declarations() == parse("Z Other X2 Y2; X A B; Y B A")
+}
+
+test "three parents clash though any two of them agree" {
+  clash = clash_of("A; B; C; X A B; Y B C; W C A; Z X Y W")
+  expect clash.declarations() == parse("Z X Y W; X A B; Y B C; W C A")
+}
+
+test "parents that are listed far apart make one demand" {
+  expect demands_of("A; B; M; N; X A M N B; Y B A; Z X Y")
+    == ["X(A, M, N, B) lists A before B", "Y(B, A) lists B before A"]
+}
+
+test "an order that only C3 chose is traced to the kind where it chose" {
+  expect demands_of("A; B; P A; Q B; X P Q; X2 X; Y B A; Z X2 Y")
+    == ["X(P, Q) merges its ancestors with A before B", "Y(B, A) lists B before A"]
+}
+
+test "every clash is a ring of demands that its declarations really make" (seed: u64) {
+  var rng = random.new(seed), kinds = Hierarchy.new(), accepted = Map<Text, List<Text>>()
+  for number in 0..16 {
+    declaration = random_declaration(edit rng, "k{number}", accepted.keys())
+    kinds.declare(declaration.kind, declaration.parents) catch refusal {
+      :clash(clash) = refusal else fail refusal
+      expect clash.refused == declaration
+      check_ring(clash, accepted)
+      continue
+    }
+
+    accepted[declaration.kind] = declaration.parents
+  }
+}
+
+fn check_ring(clash: Clash, accepted: Map<Text, List<Text>>) {
+  ancestors = clash.refused.parents.flat_map(parent => order(accepted, parent))
+  expect clash.demands.size >= 2
+  for i, demand in clash.demands {
+    Declaration { kind, parents } = demand.declaration
+    expect demand.second == clash.demands[(i + 1) % clash.demands.size].first
+    expect demand.declaration == clash.refused
+      or (ancestors.has(kind) and accepted[kind] == parents)
+    match demand.reason() {
+      :parent => expect demand.first == kind and parents.has(demand.second)
+      :listed => expect model.is_before(parents, demand.first, demand.second)
+      :merged => {
+        expect model.is_before(order(accepted, kind), demand.first, demand.second)
+        expect not parents.any(parent => {
+          model.is_before(order(accepted, parent), demand.first, demand.second)
+        })
+      }
+    }
+  }
+}
+
+fn order(accepted: Map<Text, List<Text>>, kind: Str) -> List<Text> {
+  model.order(accepted, kind) else panic("an accepted kind has an order")
+}
