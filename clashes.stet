@@ -47,6 +47,15 @@ Demand is Shown {
   }
 }
 
+// Each of the declarations has the next as a parent, and the last has the first.
+fn cycle_of(cycle: [Declaration]) -> Clash {
+  demands = List.filled_by(cycle.size, i => {
+    Demand { declaration: cycle[i], first: cycle[i].kind, second: cycle[(i + 1) % cycle.size].kind }
+  })
+
+  Clash { refused: cycle[0], demands }
+}
+
 // The sources of the ring's links are positions in `lists_to_merge(parents)`.
 fn Hierarchy.explain(self, refused: Declaration, parents: [Id], ring: [Link]) -> Clash {
   demands = ring.flat_map(link => {

@@ -2,7 +2,7 @@
 
 pub module
 
-part clashes
+part batches, clashes
 
 import ./c3 { Link }
 
@@ -55,8 +55,7 @@ pub fn Hierarchy.new() -> Hierarchy { Hierarchy { kinds: Map() } }
 // Adds a kind whose parents have already been declared. A refusal changes nothing.
 pub fn Hierarchy.declare(edit self, kind: Str, parents: [Text] = []) fails Refusal {
   declaration = Declaration { kind, parents }
-  if @kinds.position(kind) is some(id) { fail :already_declared(@declaration_at(id), declaration) }
-
+  @refuse_if_declared(declaration)
   parent_ids = @find_parents(declaration)
   match c3.merge(@lists_to_merge(parent_ids)) {
     :merged(ancestors) => @kinds[kind] = Kind {
@@ -80,9 +79,16 @@ pub fn Hierarchy.declarations(self) -> List<Declaration> {
   List.filled_by(@kinds.size, id => @declaration_at(id))
 }
 
+fn Hierarchy.refuse_if_declared(self, declaration: Declaration) fails Refusal {
+  if @kinds.position(declaration.kind) is some(id) {
+    fail :already_declared(@declaration_at(id), declaration)
+  }
+}
+
 fn Hierarchy.find_parents(self, declaration: Declaration) -> List<Id> fails Refusal {
   var ids = Set<Id>()
   for parent in declaration.parents {
+    if parent == declaration.kind { fail :clash(cycle_of([declaration])) }
     id = @kinds.position(parent) else fail :unknown_parent(declaration, parent)
     if not ids.add(id) { fail :repeated_parent(declaration, parent) }
   }

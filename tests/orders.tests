@@ -44,6 +44,7 @@ test "a bad declaration is refused with its reason, and changes nothing" {
     ("B", ["A"], "can't declare B(A): B(A) is already declared"),
     ("C", ["A", "X"], "can't declare C(A, X): its parent X isn't declared"),
     ("C", ["B", "A", "B"], "can't declare C(B, A, B): it lists B twice"),
+    ("C", ["A", "C"], "can't declare C(A, C): C(A, C) puts C before its parent C"),
   )
 
   kinds.declare(kind, parents) catch refusal {

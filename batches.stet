@@ -1,0 +1,79 @@
+// Declares several kinds at once, in whatever order they arrive.
+
+part of lineage
+
+// Builds a hierarchy from declarations in any order.
+pub fn Hierarchy.of(declarations: [Declaration]) -> Hierarchy fails Refusal {
+  var kinds = Hierarchy.new()
+  kinds.declare_all(declarations)
+  kinds
+}
+
+// Adds all of the kinds or, if one is refused, none of them. A parent can be a kind that's already
+// declared, or one that's anywhere in the batch.
+pub fn Hierarchy.declare_all(edit self, batch: [Declaration]) fails Refusal {
+  size_before = @kinds.size
+  for position in parents_first(batch, @index_batch(batch)) {
+    @declare(batch[position].kind, batch[position].parents) catch refusal {
+      @truncate(size_before)
+      fail refusal
+    }
+  }
+}
+
+// Returns the position in the batch of each kind, all of which have to be new.
+fn Hierarchy.index_batch(self, batch: [Declaration]) -> Map<Text, Int> fails Refusal {
+  var positions = Map<Text, Int>()
+  for position, declaration in batch {
+    @refuse_if_declared(declaration)
+    if positions.put(declaration.kind, position) is some(earlier) {
+      fail :already_declared(batch[earlier], declaration)
+    }
+  }
+
+  positions
+}
+
+// Forgets the newest kinds, which no older one can refer to.
+fn Hierarchy.truncate(edit self, size: Size) {
+  while @kinds.size > size { @kinds.swap_remove(copy @kinds.key_at(@kinds.size - 1)) }
+}
+
+type Progress = unseen | on_path | placed
+
+// A declaration whose parents are being visited, and how many of them have been.
+type Visit { position: Int, parents_seen: Size = 0 }
+
+// Returns the batch's positions, with each kind after its parents. The search keeps its own stack,
+// so that a deep hierarchy can't overflow the real one.
+fn parents_first(batch: [Declaration], positions: Map<Text, Int>) -> List<Int> fails Refusal {
+  var progress = List.filled(batch.size, Progress.unseen), sorted = List<Int>()
+  for start in 0..batch.size {
+    if progress[start] != :unseen { continue }
+    progress[start] = :on_path
+    var path: List<Visit> = [Visit { position: start }]
+    while path.pop() is some(visit) {
+      name = batch[visit.position].parents.get(visit.parents_seen) else {
+        progress[visit.position] = :placed
+        sorted.push(visit.position)
+        continue
+      }
+
+      path.push(Visit { ..visit, parents_seen: visit.parents_seen + 1 })
+      parent = positions.get(name) else continue
+      match progress[parent] {
+        :unseen => {
+          progress[parent] = :on_path
+          path.push(Visit { position: parent })
+        }
+        :on_path => {
+          at = path.find_where(step => step.position == parent) else panic("it's on the path")
+          fail :clash(cycle_of(path[at..].map(step => copy batch[step.position])))
+        }
+        :placed => {}
+      }
+    }
+  }
+
+  sorted
+}
