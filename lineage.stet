@@ -1,8 +1,9 @@
-// Orders the ancestors of kinds that have several parents, by C3 linearization.
+// Orders the ancestors of kinds that have several parents, by C3 linearization, and plans the calls
+// to the handlers that apply to a kind.
 
 pub module
 
-part batches, clashes
+part batches, clashes, handlers
 
 import ./c3 { Link }
 

@@ -1,0 +1,60 @@
+// Keeps the handlers of one operation, and puts those that apply to a kind in calling order.
+
+part of lineage
+
+pub type Role = wrapper | before | main | after
+
+// A handler, and the kind that it was added to.
+pub data Step<Handler: Owned + Copy> { kind: Text, handler: Handler }
+
+// What to call for a value of one kind. Each list is in calling order.
+pub data Plan<Handler: Owned + Copy> {
+  // Outermost first, which is the most specific. The last one wraps everything below.
+  wrappers: List<Step<Handler>>,
+  // From most specific to least.
+  before: List<Step<Handler>>,
+  // From most specific to least. Only the first is called, and each may fall back on the next.
+  main: List<Step<Handler>>,
+  // From least specific to most.
+  after: List<Step<Handler>>,
+}
+
+type Registration<Handler: Owned + Copy> { role: Role, handler: Handler }
+
+// The handlers of one operation, such as "render" or "save". A handler is any value that says what
+// to do, such as a case of your own variant or a named function. Kinds are kept by name, so several
+// operations can share a Hierarchy, and it can go on growing.
+pub type Handlers<Handler: Owned + Copy> { by_kind: Map<Text, List<Registration<Handler>>> }
+
+pub fn Handlers.new() -> Handlers<Handler> { Handlers { by_kind: Map() } }
+
+// Adds a handler to a kind. If the kind has others in that role, they stay, and count as more
+// specific. The kind has to be declared, since a handler on a misspelled one would never run.
+pub fn Handlers.add(edit self, kinds: Hierarchy, kind: Str, role: Role, take handler: Handler)
+    fails UnknownKind {
+  if not kinds.has(kind) { fail UnknownKind { kind } }
+  @by_kind.get_or_insert(kind, []).push(Registration { role, handler })
+}
+
+// Returns copies of the handlers that apply to a value of this kind.
+pub fn Handlers.plan(self, kinds: Hierarchy, kind: Str) -> Plan<Handler> fails UnknownKind {
+  order = kinds.order(kind)
+  Plan {
+    wrappers: @along(order, :wrapper),
+    before: @along(order, :before),
+    main: @along(order, :main),
+    after: @along(order, :after).reversed(),
+  }
+}
+
+// Returns the handlers that were added to this very kind in a role, oldest first.
+pub fn Handlers.added_to(self, kind: Str, role: Role) -> List<Step<Handler>> {
+  registrations = @by_kind.get(kind) else return []
+  registrations
+    .filter(registration => registration.role == role)
+    .map(registration => Step { kind, handler: registration.handler })
+}
+
+fn Handlers.along(self, order: [Text], role: Role) -> List<Step<Handler>> {
+  order.flat_map(kind => @added_to(kind, role))
+}

@@ -1,0 +1,98 @@
+import lineage { Handlers, Hierarchy, Plan, Role, Step, UnknownKind }
+import random
+import ./model
+import ./samples { hierarchy, random_declaration }
+
+const diamond = "O; A O; B O; C A B; Other O"
+
+fn handlers_of<T: Owned + Copy>(steps: [Step<T>]) -> List<T> {
+  steps.map(step => copy step.handler)
+}
+
+test "a diamond's handlers each appear once, and after handlers go the other way" {
+  kinds = hierarchy(diamond)
+  var handlers = Handlers<Text>.new()
+  for kind in ["B", "O", "Other", "C", "A"] {
+    for role in Role.all { handlers.add(kinds, kind, role, "{role.name} {kind}") }
+  }
+
+  plan = handlers.plan(kinds, "C")
+  expect handlers_of(plan.wrappers) == ["wrapper C", "wrapper A", "wrapper B", "wrapper O"]
+  expect handlers_of(plan.before) == ["before C", "before A", "before B", "before O"]
+  expect handlers_of(plan.main) == ["main C", "main A", "main B", "main O"]
+  expect handlers_of(plan.after) == ["after O", "after B", "after A", "after C"]
+  expect plan.after.map(step => copy step.kind) == ["O", "B", "A", "C"]
+}
+
+test "handlers on one kind are all kept, and the after handlers mirror the before handlers" {
+  kinds = hierarchy(diamond)
+  var handlers = Handlers<Int>.new()
+  for number in [1, 2, 2, 3] {
+    handlers.add(kinds, "O", :before, number)
+    handlers.add(kinds, "O", :after, number)
+  }
+
+  plan = handlers.plan(kinds, "C")
+  expect handlers_of(plan.before) == [1, 2, 2, 3] and handlers_of(plan.after) == [3, 2, 2, 1]
+}
+
+test "a kind with no handlers has an empty plan" {
+  expect Handlers<Int>.new().plan(hierarchy(diamond), "C")
+    == Plan { wrappers: [], before: [], main: [], after: [] }
+}
+
+test "an unknown kind is refused" {
+  var kinds = hierarchy(diamond), handlers = Handlers<Int>.new()
+  expect handlers.plan(kinds, "X") fails UnknownKind { kind: "X" }
+  expect handlers.add(kinds, "X", :main, 1) fails UnknownKind { kind: "X" }
+  kinds.declare("X")
+  expect handlers.plan(kinds, "X").main.is_empty()
+}
+
+fn multiply(number: Int, factor: Int) -> Int { number * factor }
+
+test "a handler can be a function" {
+  kinds = hierarchy(diamond)
+  var handlers = Handlers<fn(Int) -> Int>.new()
+  handlers.add(kinds, "O", :main, multiply(_, 2))
+  handlers.add(kinds, "B", :main, multiply(_, 3))
+  expect handlers.plan(kinds, "C").main.map(step => step.handler(10)) == [30, 20]
+}
+
+test "plans match a plain model, as kinds and handlers keep arriving" (seed: u64) {
+  var rng = random.new(seed), kinds = Hierarchy.new(), handlers = Handlers<Int>.new()
+  var parents_of = Map<Text, List<Text>>(), added = List<(Role, Step<Int>)>()
+  for number in 0..10 {
+    declaration = random_declaration(edit rng, "k{number}", parents_of.keys())
+    kinds.declare(declaration.kind, declaration.parents) catch :clash(_) { continue }
+    parents_of[declaration.kind] = declaration.parents
+    for _ in 0..rng.below(8) {
+      kind = parents_of.key_at(rng.below(parents_of.size))
+      role = Role.all[rng.below(4)]
+      handlers.add(kinds, kind, role, added.size)
+      added.push((role, Step { kind, handler: added.size }))
+    }
+
+    for kind, _ in parents_of {
+      order = model.order(parents_of, kind) else panic("an accepted kind has an order")
+      expect handlers.plan(kinds, kind) == Plan {
+        wrappers: expected_steps(added, order, :wrapper),
+        before: expected_steps(added, order, :before),
+        main: expected_steps(added, order, :main),
+        after: expected_steps(added, order, :after),
+      }
+    }
+  }
+}
+
+// Sorts the handlers that apply by their kind's place in the order. Each is its own serial number.
+fn expected_steps(added: [(Role, Step<Int>)], order: [Text], role: Role) -> List<Step<Int>> {
+  direction = if role == :after { -1 } else { 1 }
+  added
+    .filter(((its_role, step)) => its_role == role and order.has(step.kind))
+    .map(((_, step)) => copy step)
+    .sorted_by(step => {
+      place = order.find(step.kind) else panic("the others were filtered out")
+      (direction * place, direction * step.handler)
+    })
+}
