@@ -1,0 +1,69 @@
+// Runs hierarchies that are far larger than real ones, in each shape that could be slow.
+
+import lineage { Declaration, Handlers, Hierarchy }
+
+fn main() {
+  timed("a tree of 200,000", () => tree(200_000))
+  timed("a chain of 5,000", () => chain(5_000))
+  timed("1,000 stacked diamonds", () => diamonds(1_000))
+  timed("5,000 parents", () => wide(5_000))
+}
+
+fn timed<E>(name: Str, run: fn() fails E) {
+  start = Clock.monotonic()
+  run()
+  Console.print("{name}: {(Clock.monotonic() - start).ms()} ms")
+}
+
+fn check(is_right: Bool) {
+  if not is_right { panic("a large hierarchy gave the wrong answer") }
+}
+
+// Kind 0 is the root, and `parents_of` gives the others' parents. Children are declared first.
+fn numbered(size: Size, parents_of: fn(Int) -> List<Int>) -> Hierarchy {
+  batch = List.filled_by(size, i => {
+    Declaration { kind: "{i}", parents: if i == 0 { [] } else { parents_of(i).map(p => "{p}") } }
+  })
+
+  Hierarchy.of(batch.reversed())
+}
+
+fn tree(size: Size) {
+  kinds = numbered(size, i => [(i - 1) / 4])
+  var handlers = Handlers<Int>.new()
+  for i in 0..size { handlers.add(kinds, "{i}", :main, i) }
+  for i in 0..size {
+    main_chain = handlers.plan(kinds, "{i}").main
+    check(main_chain[0].handler == i and main_chain[main_chain.size - 1].handler == 0)
+  }
+}
+
+fn chain(size: Size) {
+  var kinds = numbered(size, i => [i - 1])
+  check(kinds.order("{size - 1}") == List.filled_by(size, i => "{size - 1 - i}"))
+  kinds.declare("upside down", ["0", "{size - 1}"]) catch :clash(clash) {
+    return check(clash.declarations().size == size)
+  }
+
+  check(false)
+}
+
+// The number of paths to the root doubles with each diamond.
+fn diamonds(count: Size) {
+  size = 3 * count + 1
+  kinds = numbered(size, i => if i % 3 == 0 { [i - 1, i - 2] } else { [i - i % 3] })
+  check(kinds.order("{size - 1}") == List.filled_by(size, i => "{size - 1 - i}"))
+}
+
+fn wide(count: Size) {
+  var kinds = numbered(count + 1, _ => [0])
+  parents = List.filled_by(count, i => "{i + 1}")
+  kinds.declare("all", parents)
+  check(kinds.order("all")[1..] == parents + ["0"])
+  kinds.declare("all reversed", parents.reversed())
+  kinds.declare("both", ["all", "all reversed"]) catch :clash(clash) {
+    return check(clash.declarations().size == 3)
+  }
+
+  check(false)
+}
