@@ -1,5 +1,7 @@
 // The merge at the heart of C3 linearization. It works on numbers, and knows nothing about kinds.
 
+part proofs/merging
+
 // Says that the list or declaration numbered `source` puts `first` somewhere before `second`.
 pub data Link { source: Int, first: Int, second: Int }
 
@@ -13,31 +15,101 @@ type Queue { items: List<Int>, at: Size = 0 } where at <= items.size
 
 fn Queue.head(self) -> Int? { @items.get(@at) }
 
+fn Queue.tail(self) -> [Int] { @items[min(@at + 1, @items.size)..] }
+
+// `order` has every item of `list`, and no two of them the other way round.
+pub spec fn keeps(order: [Int], list: [Int]) -> Bool {
+  (every item in list { order.has(item) }) and never_reverses(order, list)
+}
+
+pub spec fn never_reverses(order: [Int], list: [Int]) -> Bool {
+  every i in 0..list.size, j in 0..list.size, a in 0..order.size, b in 0..order.size {
+    if i < j and order[a] == list[i] and order[b] == list[j] { a < b }
+  }
+}
+
+pub spec fn has_no_repeats(order: [Int]) -> Bool {
+  every a in 0..order.size, b in 0..a { order[a] != order[b] }
+}
+
 // Merges the lists into one that has each of their items once, and keeps the order of every list.
 // The next item is always the first head that isn't in any tail.
 pub fn merge(lists: [List<Int>]) -> Outcome {
+  claim if result is :merged(order) {
+    has_no_repeats(order) and (every list in lists { keeps(order, list) }) and every item in order {
+      any list in lists { list.has(item) }
+    }
+  }
+
+  // It only gives up if there's no such order at all.
+  claim if result is :stuck(_) {
+    every order: List<Int> {
+      not every list in lists { keeps(order, list) }
+    }
+  }
+
   var queues = lists.map(items => Queue { items })
   var in_tails = count_tails(queues), merged = List<Int>()
   while first_free_head(queues, in_tails) is some(item) {
+    invariant queues.size == lists.size and every i, queue in queues { queue.items == lists[i] }
+    invariant counts_tails(in_tails, queues)
+    invariant every queue in queues { is_placed_up_to_head(merged, queue) }
+    invariant has_no_repeats(merged)
+    invariant every placed in merged {
+      any list in lists { list.has(placed) }
+    }
+
+    spec queues_before = queues
+    spec merged_before = merged
+    prove not merged.has(item)
+    prove any list in lists { list.has(item) }
     merged.push(item)
     remove_head(edit queues, edit in_tails, item)
+    prove every i in 0..queues.size { is_placed_up_to_head(merged, queues[i]) } by {
+      placing_keeps_order(merged_before, item, queues_before[i], queues[i])
+    }
   }
 
   unfinished = queues.find_where(queue => queue.head() is not none) else return :merged(merged)
+  prove every order: List<Int> {
+    not every list in lists { keeps(order, list) }
+  } by {
+    no_order_when_stuck(queues, unfinished, order)
+  }
+
   :stuck(find_ring(queues, unfinished))
 }
 
 // Counts how often each item is in a tail, so that testing a head doesn't take a search.
 fn count_tails(queues: [Queue]) -> Map<Int, Int> {
+  claim counts_tails(result, queues)
+
   var in_tails = Map<Int, Int>()
-  for queue in queues {
-    for i in queue.at + 1..queue.items.size { in_tails.increment(queue.items[i]) }
+  for done, queue in queues {
+    invariant counts_tails(in_tails, queues[..done])
+
+    tail = queue.tail()
+    for i, next in tail {
+      invariant every item: Int {
+        (in_tails.get(item) else 0)
+          == times_in_tails(queues[..done], item) + tail[..i].count_of(item)
+      }
+
+      in_tails.get_or_insert(next, 0) += 1
+    }
   }
 
   in_tails
 }
 
 fn first_free_head(queues: [Queue], in_tails: Map<Int, Int>) -> Int? {
+  proved require counts_tails(in_tails, queues)
+  claim if result is some(item) {
+    is_free(queues, item) and any queue in queues { queue.head() == item }
+  } else {
+    is_stuck(queues)
+  }
+
   for queue in queues {
     if queue.head() is some(head) and (in_tails.get(head) else 0) == 0 { return head }
   }
@@ -47,7 +119,15 @@ fn first_free_head(queues: [Queue], in_tails: Map<Int, Int>) -> Int? {
 
 // Takes the item off every queue that it heads.
 fn remove_head(edit queues: [Queue], edit in_tails: Map<Int, Int>, item: Int) {
-  for edit queue in queues {
+  proved require counts_tails(in_tails, queues)
+  claim counts_tails(in_tails, queues)
+  claim every i, queue in queues { has_advanced((old queues)[i], queue, item) }
+
+  for done, edit queue in queues {
+    invariant counts_tails(in_tails, queues)
+    invariant every i in 0..done { has_advanced((old queues)[i], queues[i], item) }
+    invariant every i in done..queues.size { queues[i] == (old queues)[i] }
+
     if queue.head() != item { continue }
     queue.at += 1
     if queue.head() is some(next) { in_tails[next] -= 1 }
@@ -59,7 +139,7 @@ fn remove_head(edit queues: [Queue], edit in_tails: Map<Int, Int>, item: Int) {
 fn find_ring(queues: [Queue], start: Int) -> List<Link> {
   var holder_of = Map<Int, Int>()
   for source, queue in reverse queues {
-    for i in queue.at + 1..queue.items.size { holder_of[queue.items[i]] = source }
+    for item in queue.tail() { holder_of[item] = source }
   }
 
   var visited = Set<Int>(), links = List<Link>(), waiting = start
