@@ -36,7 +36,14 @@ fn Hierarchy.index_batch(self, batch: [Declaration]) -> Map<Text, Int> fails Ref
 
 // Forgets the newest kinds, which no older one can refer to.
 fn Hierarchy.truncate(edit self, size: Size) {
-  while @kinds.size > size { @kinds.swap_remove(copy @kinds.key_at(@kinds.size - 1)) }
+  while @kinds.size > size {
+    invariant all_are_in_order(@kinds.values())
+
+    spec before = @kinds.values()
+    @kinds.swap_remove(copy @kinds.key_at(@kinds.size - 1))
+    prove @kinds.values() == before[..before.size - 1]
+    proof dropping_keeps_all_in_order(before)
+  }
 }
 
 type Progress = unseen | on_path | placed

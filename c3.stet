@@ -18,17 +18,17 @@ fn Queue.head(self) -> Int? { @items.get(@at) }
 fn Queue.tail(self) -> [Int] { @items[min(@at + 1, @items.size)..] }
 
 // `order` has every item of `list`, and no two of them the other way round.
-pub spec fn keeps(order: [Int], list: [Int]) -> Bool {
+pub spec fn keeps<T: Exact + Equal>(order: [T], list: [T]) -> Bool {
   (every item in list { order.has(item) }) and never_reverses(order, list)
 }
 
-pub spec fn never_reverses(order: [Int], list: [Int]) -> Bool {
+pub spec fn never_reverses<T: Exact + Equal>(order: [T], list: [T]) -> Bool {
   every i in 0..list.size, j in 0..list.size, a in 0..order.size, b in 0..order.size {
     if i < j and order[a] == list[i] and order[b] == list[j] { a < b }
   }
 }
 
-pub spec fn has_no_repeats(order: [Int]) -> Bool {
+pub spec fn has_no_repeats<T: Exact + Equal>(order: [T]) -> Bool {
   every a in 0..order.size, b in 0..a { order[a] != order[b] }
 }
 

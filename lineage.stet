@@ -3,9 +3,9 @@
 
 pub module
 
-part batches, clashes, handlers
+part batches, clashes, handlers, proofs/ordering
 
-import ./c3 { Link }
+import ./c3 { Link, has_no_repeats, keeps, never_reverses }
 
 // A kind and its parents. A parent that's listed earlier takes precedence.
 pub data Declaration { kind: Text, parents: List<Text> = [] }
@@ -50,18 +50,26 @@ type Kind { parents: List<Id>, order: List<Id> }
 // The kinds that have been declared. Each one's order is worked out when it's declared, so a
 // Hierarchy is never impossible.
 pub type Hierarchy { kinds: Map<Text, Kind> }
+  claim all_are_in_order(@kinds.values())
 
 pub fn Hierarchy.new() -> Hierarchy { Hierarchy { kinds: Map() } }
 
 // Adds a kind whose parents have already been declared. A refusal changes nothing.
 pub fn Hierarchy.declare(edit self, kind: Str, parents: [Text] = []) fails Refusal {
+  claim if fails { identical(self, old self) }
+
   declaration = Declaration { kind, parents }
   @refuse_if_declared(declaration)
   parent_ids = @find_parents(declaration)
   match c3.merge(@lists_to_merge(parent_ids)) {
-    :merged(ancestors) => @kinds[kind] = Kind {
-      parents: parent_ids,
-      order: [@kinds.size] + ancestors,
+    :merged(ancestors) => {
+      spec before = @kinds.values()
+      spec merged = ancestors
+      added = Kind { parents: parent_ids, order: [@kinds.size] + ancestors }
+      proof adding_keeps_all_in_order(before, merged, added)
+      spec after = before + [added]
+      @kinds[kind] = added
+      prove @kinds.values() == after
     }
     :stuck(ring) => fail :clash(@explain(declaration, parent_ids, ring))
   }
@@ -87,8 +95,16 @@ fn Hierarchy.refuse_if_declared(self, declaration: Declaration) fails Refusal {
 }
 
 fn Hierarchy.find_parents(self, declaration: Declaration) -> List<Id> fails Refusal {
+  claim if succeeds { result.size == declaration.parents.size }
+  claim if succeeds {
+    every i, id in result { @kinds.position(declaration.parents[i]) == id }
+  }
+
   var ids = Set<Id>()
-  for parent in declaration.parents {
+  for done, parent in declaration.parents {
+    invariant ids.size == done
+    invariant every i in 0..done { @kinds.position(declaration.parents[i]) == ids.key_at(i) }
+
     if parent == declaration.kind { fail :clash(cycle_of([declaration])) }
     id = @kinds.position(parent) else fail :unknown_parent(declaration, parent)
     if not ids.add(id) { fail :repeated_parent(declaration, parent) }
@@ -99,6 +115,10 @@ fn Hierarchy.find_parents(self, declaration: Declaration) -> List<Id> fails Refu
 
 // C3 merges each parent's order, and last of all the list of parents itself.
 fn Hierarchy.lists_to_merge(self, parents: [Id]) -> List<List<Id>> {
+  proved require every parent in parents { 0 <= parent < @kinds.size }
+  claim result.size == parents.size + 1 and result[parents.size] == parents
+  claim every i, parent in parents { result[i] == @kinds.values()[parent].order }
+
   var lists = parents.map(parent => copy @kinds.value_at(parent).order)
   lists.push(parents)
   lists
