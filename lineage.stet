@@ -3,7 +3,7 @@
 
 pub module
 
-part batches, clashes, handlers, proofs/ordering
+part batches, clashes, handlers, proofs/naming, proofs/ordering
 
 import ./c3 { Link, has_no_repeats, keeps, never_reverses }
 
@@ -56,13 +56,24 @@ pub fn Hierarchy.new() -> Hierarchy { Hierarchy { kinds: Map() } }
 
 // Adds a kind whose parents have already been declared. A refusal changes nothing.
 pub fn Hierarchy.declare(edit self, kind: Str, parents: [Text] = []) fails Refusal {
+  claim if succeeds {
+    not (old self).has(kind) and @has(kind) and @parents_of(kind) == parents
+  }
+
   claim if fails { identical(self, old self) }
+  claim every other: Text { other == kind or @agrees_with(old self, other) }
+
+  // A new kind with known parents is only refused if no order at all would satisfy them.
+  claim if fails and not @has(kind) and parents.all(parent => @has(parent)) {
+    every order: List<Text> { not @satisfies(order, parents) }
+  }
 
   declaration = Declaration { kind, parents }
   @refuse_if_declared(declaration)
   parent_ids = @find_parents(declaration)
   match c3.merge(@lists_to_merge(parent_ids)) {
     :merged(ancestors) => {
+      spec earlier = self
       spec before = @kinds.values()
       spec merged = ancestors
       added = Kind { parents: parent_ids, order: [@kinds.size] + ancestors }
@@ -70,8 +81,17 @@ pub fn Hierarchy.declare(edit self, kind: Str, parents: [Text] = []) fails Refus
       spec after = before + [added]
       @kinds[kind] = added
       prove @kinds.values() == after
+      prove every other: Text { other == kind or @agrees_with(earlier, other) } by {
+        if other != kind { growing_changes_no_other(earlier, self, other) }
+      }
     }
-    :stuck(ring) => fail :clash(@explain(declaration, parent_ids, ring))
+    :stuck(ring) => {
+      prove every order: List<Text> { not @satisfies(order, parents) } by {
+        ids_satisfy_too(self, order, parents, parent_ids)
+      }
+
+      fail :clash(@explain(declaration, parent_ids, ring))
+    }
   }
 }
 
@@ -79,7 +99,32 @@ pub fn Hierarchy.has(self, kind: Str) -> Bool { @kinds.has(kind) }
 
 // Returns the kind and then each of its ancestors once, from most specific to least.
 pub fn Hierarchy.order(self, kind: Str) -> List<Text> fails UnknownKind {
+  claim fails == not @has(kind)
+  claim if succeeds {
+    result == @order_of(kind) and result[0] == kind and has_no_repeats(result)
+  }
+
+  claim if succeeds { @satisfies(result, @parents_of(kind)) }
+  claim if succeeds {
+    every ancestor in result { @has(ancestor) and keeps(result, @order_of(ancestor)) }
+  }
+
+  // Nothing gets in but by way of a parent.
+  claim if succeeds {
+    every ancestor in result {
+      ancestor == kind or any parent in @parents_of(kind) { @order_of(parent).has(ancestor) }
+    }
+  }
+
+  // No kind in the order is ever overridden by its own parent.
+  claim if succeeds {
+    every i, child in result, j, parent in result {
+      if @parents_of(child).has(parent) { i < j }
+    }
+  }
+
   found = @kinds.get(kind) else fail UnknownKind { kind }
+  proof names_are_in_order(self, kind)
   @names(found.order)
 }
 
@@ -98,6 +143,11 @@ fn Hierarchy.find_parents(self, declaration: Declaration) -> List<Id> fails Refu
   claim if succeeds { result.size == declaration.parents.size }
   claim if succeeds {
     every i, id in result { @kinds.position(declaration.parents[i]) == id }
+  }
+
+  claim if fails {
+    declaration.parents.any(parent => parent == declaration.kind or not @has(parent))
+      or not has_no_repeats(declaration.parents)
   }
 
   var ids = Set<Id>()
@@ -128,4 +178,31 @@ fn Hierarchy.declaration_at(self, id: Id) -> Declaration {
   Declaration { kind: @kinds.key_at(id), parents: @names(@kinds.value_at(id).parents) }
 }
 
-fn Hierarchy.names(self, ids: [Id]) -> List<Text> { ids.map(id => copy @kinds.key_at(id)) }
+fn Hierarchy.names(self, ids: [Id]) -> List<Text> {
+  claim if ids.all(id => 0 <= id < @kinds.size) { result == named(@kinds.keys(), ids) }
+
+  ids.map(id => copy @kinds.key_at(id))
+}
+
+// The claims above are written in terms of these definitions, which are never compiled.
+
+pub spec fn Hierarchy.order_of(self, kind: Str) -> [Text] {
+  found = @kinds.get(kind) else return []
+  named(@kinds.keys(), found.order)
+}
+
+pub spec fn Hierarchy.parents_of(self, kind: Str) -> [Text] {
+  found = @kinds.get(kind) else return []
+  named(@kinds.keys(), found.parents)
+}
+
+// The order keeps that of the list of parents, and that of each parent's own ancestors.
+pub spec fn Hierarchy.satisfies(self, order: [Text], parents: [Text]) -> Bool {
+  keeps(order, parents) and every parent in parents { keeps(order, @order_of(parent)) }
+}
+
+pub spec fn Hierarchy.agrees_with(self, other: Hierarchy, kind: Str) -> Bool {
+  @has(kind) == other.has(kind)
+    and @parents_of(kind) == other.parents_of(kind)
+    and @order_of(kind) == other.order_of(kind)
+}

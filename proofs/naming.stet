@@ -1,0 +1,139 @@
+// Carries what's known about ids over to the names that callers see.
+
+part of lineage
+
+spec fn named(names: [Text], ids: [Id]) -> [Text] {
+  claim result.size == ids.size
+  claim every i, id in ids {
+    if 0 <= id < names.size { result[i] == names[id] }
+  }
+
+  ids.map(id => names.get(id) else "")
+}
+
+spec fn are_ids(names: [Text], ids: [Id]) -> Bool {
+  every id in ids { 0 <= id < names.size }
+}
+
+proof fn naming_keeps_order(names: [Text], order: [Id], list: [Id]) {
+  require has_no_repeats(names), are_ids(names, order), keeps(order, list)
+  claim keeps(named(names, order), named(names, list))
+
+  prove are_ids(names, list)
+}
+
+proof fn names_are_in_order(hierarchy: Hierarchy, kind: Str) {
+  require hierarchy.has(kind)
+
+  spec order = hierarchy.order_of(kind)
+  spec parents = hierarchy.parents_of(kind)
+  claim order.size > 0 and order[0] == kind and has_no_repeats(order)
+  claim hierarchy.satisfies(order, parents)
+  claim every ancestor in order {
+    hierarchy.has(ancestor) and keeps(order, hierarchy.order_of(ancestor))
+  }
+
+  claim every ancestor in order {
+    ancestor == kind or any parent in parents { hierarchy.order_of(parent).has(ancestor) }
+  }
+
+  claim every i, child in order, j, parent in order {
+    if hierarchy.parents_of(child).has(parent) { i < j }
+  }
+
+  names = hierarchy.kinds.keys()
+  kinds = hierarchy.kinds.values()
+  id = hierarchy.kinds.position(kind) else return
+  found = kinds[id]
+  prove has_no_repeats(names)
+  prove is_in_order(kinds, id, found)
+  name_leads_to_id(hierarchy, id)
+  prove order == named(names, found.order) and parents == named(names, found.parents)
+  naming_keeps_order(names, found.order, found.parents)
+  prove every i, ancestor in found.order {
+    hierarchy.has(order[i]) and keeps(order, hierarchy.order_of(order[i]))
+  } by {
+    name_leads_to_id(hierarchy, ancestor)
+    naming_keeps_order(names, found.order, kinds[ancestor].order)
+  }
+
+  prove every i, ancestor in found.order, p, parent in found.parents {
+    if kinds[parent].order.has(ancestor) { hierarchy.order_of(parents[p]).has(order[i]) }
+  } by {
+    name_leads_to_id(hierarchy, parent)
+  }
+
+  prove every i, child in order, j, parent in order {
+    if hierarchy.parents_of(child).has(parent) { i < j }
+  } by {
+    child_leads_its_parent(hierarchy, child, parent)
+  }
+}
+
+proof fn name_leads_to_id(hierarchy: Hierarchy, id: Id) {
+  require 0 <= id < hierarchy.kinds.size
+
+  spec names = hierarchy.kinds.keys()
+  spec kind = hierarchy.kinds.values()[id]
+  claim hierarchy.has(names[id]) and are_ids(names, kind.order) and are_ids(names, kind.parents)
+  claim hierarchy.order_of(names[id]) == named(names, kind.order)
+  claim hierarchy.parents_of(names[id]) == named(names, kind.parents)
+}
+
+proof fn child_leads_its_parent(hierarchy: Hierarchy, child: Text, parent: Text) {
+  require hierarchy.parents_of(child).has(parent)
+
+  spec order = hierarchy.order_of(child)
+  claim order.size > 0 and order[0] == child and any i in 1..order.size { order[i] == parent }
+
+  id = hierarchy.kinds.position(child) else return
+  name_leads_to_id(hierarchy, id)
+  prove is_in_order(hierarchy.kinds.values(), id, hierarchy.kinds.values()[id])
+}
+
+proof fn growing_changes_no_other(before: Hierarchy, after: Hierarchy, kind: Str) {
+  require after.kinds.size == before.kinds.size + 1
+  require after.kinds.keys()[..before.kinds.size] == before.kinds.keys()
+  require after.kinds.values()[..before.kinds.size] == before.kinds.values()
+  require after.kinds.keys()[before.kinds.size] != kind
+  claim after.agrees_with(before, kind)
+
+  id = after.kinds.position(kind) else return
+  name_leads_to_id(before, id)
+  name_leads_to_id(after, id)
+}
+
+// An order of names that satisfied the parents would give one of ids that does.
+proof fn ids_satisfy_too(hierarchy: Hierarchy, order: [Text], parents: [Text], ids: [Id]) {
+  require ids.size == parents.size,
+    every i, id in ids { hierarchy.kinds.position(parents[i]) == id }
+
+  spec numbers = numbered(hierarchy, order)
+  claim if hierarchy.satisfies(order, parents) {
+    keeps(numbers, ids) and every id in ids { keeps(numbers, hierarchy.kinds.values()[id].order) }
+  }
+
+  if not hierarchy.satisfies(order, parents) { return }
+  prove parents == named(hierarchy.kinds.keys(), ids)
+  numbering_keeps_order(hierarchy, order, ids)
+  prove every i, id in ids { keeps(numbers, hierarchy.kinds.values()[id].order) } by {
+    name_leads_to_id(hierarchy, id)
+    prove keeps(order, hierarchy.order_of(parents[i]))
+    numbering_keeps_order(hierarchy, order, hierarchy.kinds.values()[id].order)
+  }
+}
+
+spec fn numbered(hierarchy: Hierarchy, order: [Text]) -> [Id] {
+  claim result.size == order.size
+  claim every i, name in order { result[i] == (hierarchy.kinds.position(name) else -1) }
+
+  order.map(name => hierarchy.kinds.position(name) else -1)
+}
+
+proof fn numbering_keeps_order(hierarchy: Hierarchy, order: [Text], ids: [Id]) {
+  spec names = hierarchy.kinds.keys()
+
+  require are_ids(names, ids), keeps(order, named(names, ids))
+
+  claim keeps(numbered(hierarchy, order), ids)
+}
