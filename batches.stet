@@ -12,8 +12,19 @@ pub fn Hierarchy.of(declarations: [Declaration]) -> Hierarchy fails Refusal {
 // Adds all of the kinds or, if one is refused, none of them. A parent can be a kind that's already
 // declared, or one that's anywhere in the batch.
 pub fn Hierarchy.declare_all(edit self, batch: [Declaration]) fails Refusal {
+  claim if fails { identical(self, old self) }
+  claim every kind: Text {
+    if (old self).has(kind) { @agrees_with(old self, kind) }
+  }
+
+  proof maps_go_by_entries()
   size_before = @kinds.size
   for position in parents_first(batch, @index_batch(batch)) {
+    invariant @extends(old self)
+    invariant every kind: Text {
+      if (old self).has(kind) { @agrees_with(old self, kind) }
+    }
+
     @declare(batch[position].kind, batch[position].parents) catch refusal {
       @truncate(size_before)
       fail refusal
@@ -36,7 +47,11 @@ fn Hierarchy.index_batch(self, batch: [Declaration]) -> Map<Text, Int> fails Ref
 
 // Forgets the newest kinds, which no older one can refer to.
 fn Hierarchy.truncate(edit self, size: Size) {
+  claim (old self).extends(self) and @kinds.size == min(size, old @kinds.size)
+
   while @kinds.size > size {
+    invariant @kinds.size >= min(size, old @kinds.size)
+    invariant (old @kinds).entry_list()[..@kinds.size] == @kinds.entry_list()
     invariant all_are_in_order(@kinds.values())
 
     spec before = @kinds.values()

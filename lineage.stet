@@ -60,7 +60,7 @@ pub fn Hierarchy.declare(edit self, kind: Str, parents: [Text] = []) fails Refus
     not (old self).has(kind) and @has(kind) and @parents_of(kind) == parents
   }
 
-  claim if fails { identical(self, old self) }
+  claim if fails { identical(self, old self) } else { @extends(old self) }
   claim every other: Text { other == kind or @agrees_with(old self, other) }
 
   // A new kind with known parents is only refused if no order at all would satisfy them.
@@ -205,4 +205,9 @@ pub spec fn Hierarchy.agrees_with(self, other: Hierarchy, kind: Str) -> Bool {
   @has(kind) == other.has(kind)
     and @parents_of(kind) == other.parents_of(kind)
     and @order_of(kind) == other.order_of(kind)
+}
+
+// It has the same kinds under the same ids, and perhaps more after them.
+spec fn Hierarchy.extends(self, earlier: Hierarchy) -> Bool {
+  earlier.kinds.entry_list().is_prefix_of(@kinds.entry_list())
 }
