@@ -32,12 +32,34 @@ pub fn Handlers.new() -> Handlers<Handler> { Handlers { by_kind: Map() } }
 // specific. The kind has to be declared, since a handler on a misspelled one would never run.
 pub fn Handlers.add(edit self, kinds: Hierarchy, kind: Str, role: Role, take handler: Handler)
     fails UnknownKind {
+  claim fails == not kinds.has(kind)
+  claim if fails { identical(self, old self) }
+  claim if succeeds {
+    identical(
+      @added_to(kind, role),
+      (old self).added_to(kind, role) + [Step { kind, handler: old handler }],
+    )
+  }
+
+  claim every other: Text, other_role: Role {
+    (other == kind and other_role == role)
+      or identical(@added_to(other, other_role), (old self).added_to(other, other_role))
+  }
+
   if not kinds.has(kind) { fail UnknownKind { kind } }
   @by_kind.get_or_insert(kind, []).push(Registration { role, handler })
 }
 
 // Returns copies of the handlers that apply to a value of this kind.
 pub fn Handlers.plan(self, kinds: Hierarchy, kind: Str) -> Plan<Handler> fails UnknownKind {
+  claim fails == not kinds.has(kind)
+  claim if succeeds {
+    @is_lined_up(result.wrappers, kinds.order_of(kind), :wrapper)
+      and @is_lined_up(result.before, kinds.order_of(kind), :before)
+      and @is_lined_up(result.main, kinds.order_of(kind), :main)
+      and @is_lined_up(result.after.reversed(), kinds.order_of(kind), :after)
+  }
+
   order = kinds.order(kind)
   Plan {
     wrappers: @along(order, :wrapper),
@@ -49,6 +71,8 @@ pub fn Handlers.plan(self, kinds: Hierarchy, kind: Str) -> Plan<Handler> fails U
 
 // Returns the handlers that were added to this very kind in a role, oldest first.
 pub fn Handlers.added_to(self, kind: Str, role: Role) -> List<Step<Handler>> {
+  claim every step in result { step.kind == kind }
+
   registrations = @by_kind.get(kind) else return []
   registrations
     .filter(registration => registration.role == role)
@@ -56,5 +80,20 @@ pub fn Handlers.added_to(self, kind: Str, role: Role) -> List<Step<Handler>> {
 }
 
 fn Handlers.along(self, order: [Text], role: Role) -> List<Step<Handler>> {
+  proved require has_no_repeats(order)
+  claim @is_lined_up(result, order, role)
+
   order.flat_map(kind => @added_to(kind, role))
+}
+
+// Each kind in the order has just the handlers that were added to it, no other kind has any, and a
+// more specific kind's are never behind a less specific one's.
+pub spec fn Handlers.is_lined_up(self, steps: [Step<Handler>], order: [Text], role: Role) -> Bool {
+  (every kind in order {
+    identical(steps.filter(step => step.kind == kind), @added_to(kind, role))
+  })
+    and (every step in steps { order.has(step.kind) })
+    and every i, later in steps, j in 0..i, a, first in order, b in 0..a {
+      not (steps[j].kind == first and later.kind == order[b])
+    }
 }
