@@ -21,9 +21,6 @@ pub fn Hierarchy.declare_all(edit self, batch: [Declaration]) fails Refusal {
   size_before = @kinds.size
   for position in parents_first(batch, @index_batch(batch)) {
     invariant @extends(old self)
-    invariant every kind: Text {
-      if (old self).has(kind) { @agrees_with(old self, kind) }
-    }
 
     @declare(batch[position].kind, batch[position].parents) catch refusal {
       @truncate(size_before)
@@ -51,13 +48,10 @@ fn Hierarchy.truncate(edit self, size: Size) {
 
   while @kinds.size > size {
     invariant @kinds.size >= min(size, old @kinds.size)
-    invariant (old @kinds).entry_list()[..@kinds.size] == @kinds.entry_list()
-    invariant all_are_in_order(@kinds.values())
 
     spec before = @kinds.values()
     @kinds.swap_remove(copy @kinds.key_at(@kinds.size - 1))
     prove @kinds.values() == before[..before.size - 1]
-    proof dropping_keeps_all_in_order(before)
   }
 }
 

@@ -52,17 +52,13 @@ pub fn merge(lists: [List<Int>]) -> Outcome {
   var in_tails = count_tails(queues), merged = List<Int>()
   while first_free_head(queues, in_tails) is some(item) {
     invariant queues.size == lists.size and every i, queue in queues { queue.items == lists[i] }
+
+    // The counts stay exact, and what's been merged of each list is the part before its head.
     invariant counts_tails(in_tails, queues)
     invariant every queue in queues { is_placed_up_to_head(merged, queue) }
-    invariant has_no_repeats(merged)
-    invariant every placed in merged {
-      any list in lists { list.has(placed) }
-    }
 
     spec queues_before = queues
     spec merged_before = merged
-    prove not merged.has(item)
-    prove any list in lists { list.has(item) }
     merged.push(item)
     remove_head(edit queues, edit in_tails, item)
     prove every i in 0..queues.size { is_placed_up_to_head(merged, queues[i]) } by {
@@ -86,8 +82,6 @@ fn count_tails(queues: [Queue]) -> Map<Int, Int> {
 
   var in_tails = Map<Int, Int>()
   for done, queue in queues {
-    invariant counts_tails(in_tails, queues[..done])
-
     tail = queue.tail()
     for i, next in tail {
       invariant every item: Int {

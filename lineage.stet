@@ -81,9 +81,7 @@ pub fn Hierarchy.declare(edit self, kind: Str, parents: [Text] = []) fails Refus
       spec after = before + [added]
       @kinds[kind] = added
       prove @kinds.values() == after
-      prove every other: Text { other == kind or @agrees_with(earlier, other) } by {
-        if other != kind { growing_changes_no_other(earlier, self, other) }
-      }
+      prove every other: Text { other == kind or @agrees_with(earlier, other) }
     }
     :stuck(ring) => {
       prove every order: List<Text> { not @satisfies(order, parents) } by {

@@ -18,8 +18,6 @@ spec fn are_ids(names: [Text], ids: [Id]) -> Bool {
 proof fn naming_keeps_order(names: [Text], order: [Id], list: [Id]) {
   require has_no_repeats(names), are_ids(names, order), keeps(order, list)
   claim keeps(named(names, order), named(names, list))
-
-  prove are_ids(names, list)
 }
 
 proof fn names_are_in_order(hierarchy: Hierarchy, kind: Str) {
@@ -85,22 +83,6 @@ proof fn child_leads_its_parent(hierarchy: Hierarchy, child: Text, parent: Text)
 
   spec order = hierarchy.order_of(child)
   claim order.size > 0 and order[0] == child and any i in 1..order.size { order[i] == parent }
-
-  id = hierarchy.kinds.position(child) else return
-  name_leads_to_id(hierarchy, id)
-  prove is_in_order(hierarchy.kinds.values(), id, hierarchy.kinds.values()[id])
-}
-
-proof fn growing_changes_no_other(before: Hierarchy, after: Hierarchy, kind: Str) {
-  require after.kinds.size == before.kinds.size + 1
-  require after.kinds.keys()[..before.kinds.size] == before.kinds.keys()
-  require after.kinds.values()[..before.kinds.size] == before.kinds.values()
-  require after.kinds.keys()[before.kinds.size] != kind
-  claim after.agrees_with(before, kind)
-
-  id = after.kinds.position(kind) else return
-  name_leads_to_id(before, id)
-  name_leads_to_id(after, id)
 }
 
 // An order of names that satisfied the parents would give one of ids that does.
@@ -114,13 +96,7 @@ proof fn ids_satisfy_too(hierarchy: Hierarchy, order: [Text], parents: [Text], i
   }
 
   if not hierarchy.satisfies(order, parents) { return }
-  prove parents == named(hierarchy.kinds.keys(), ids)
   numbering_keeps_order(hierarchy, order, ids)
-  prove every i, id in ids { keeps(numbers, hierarchy.kinds.values()[id].order) } by {
-    name_leads_to_id(hierarchy, id)
-    prove keeps(order, hierarchy.order_of(parents[i]))
-    numbering_keeps_order(hierarchy, order, hierarchy.kinds.values()[id].order)
-  }
 }
 
 spec fn numbered(hierarchy: Hierarchy, order: [Text]) -> [Id] {

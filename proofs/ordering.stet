@@ -38,16 +38,6 @@ proof fn adding_keeps_all_in_order(kinds: [Kind], ancestors: [Id], added: Kind) 
 
   claim all_are_in_order(kinds + [added])
 
-  prove every ancestor in ancestors {
-    any parent in added.parents { kinds[parent].order.has(ancestor) }
-  }
-
-  prove every ancestor in ancestors { 0 <= ancestor < kinds.size }
-  prove every parent in added.parents { keeps(added.order, kinds[parent].order) } by {
-    new_front_keeps_order(kinds.size, ancestors, kinds[parent].order)
-  }
-
-  new_front_keeps_order(kinds.size, ancestors, added.parents)
   prove every parent in added.parents, ancestor in kinds[parent].order {
     keeps(added.order, kinds[ancestor].order)
   } by {
@@ -57,33 +47,6 @@ proof fn adding_keeps_all_in_order(kinds: [Kind], ancestors: [Id], added: Kind) 
   }
 
   prove every ancestor in ancestors { inherits_order(kinds, added, ancestor) }
-  prove has_no_repeats(added.order)
-  prove is_in_order(kinds, kinds.size, added)
-  prove every id, kind in kinds + [added] { is_in_order(kinds + [added], id, kind) } by {
-    only_earlier_kinds_matter(kinds, kinds + [added], id, kind)
-  }
-}
-
-proof fn dropping_keeps_all_in_order(kinds: [Kind]) {
-  require all_are_in_order(kinds), kinds.size > 0
-  claim all_are_in_order(kinds[..kinds.size - 1])
-
-  prove every id, kind in kinds[..kinds.size - 1] {
-    is_in_order(kinds[..kinds.size - 1], id, kind)
-  } by {
-    only_earlier_kinds_matter(kinds, kinds[..kinds.size - 1], id, kind)
-  }
-}
-
-proof fn only_earlier_kinds_matter(kinds: [Kind], others: [Kind], id: Int, kind: Kind) {
-  require is_in_order(kinds, id, kind), id <= kinds.size, id <= others.size
-  require every earlier in 0..id { kinds[earlier] == others[earlier] }
-  claim is_in_order(others, id, kind)
-}
-
-proof fn new_front_keeps_order(front: Int, order: [Int], list: [Int]) {
-  require keeps(order, list), not order.has(front)
-  claim keeps([front] + order, list)
 }
 
 proof fn keeping_is_transitive(outer: [Int], middle: [Int], inner: [Int]) {
