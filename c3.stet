@@ -138,8 +138,6 @@ fn find_ring(queues: [Queue], start: Int) -> List<Link> {
 
   var visited = Set<Int>(), links = List<Link>(), waiting = start
   loop {
-    decreases queues.size - visited.size
-
     if visited.position(waiting) is some(ring_start) { return links[ring_start..].reversed() }
     visited.add(waiting)
     second = queues[waiting].head() else panic("a queue that waits has a head")

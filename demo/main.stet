@@ -34,6 +34,7 @@ fn renderers(kinds: Hierarchy) -> Handlers<Handler> {
 // Runs the plan from the wrapper at `depth` inward.
 fn render(plan: Plan<Handler>, text: Str, depth: Size = 0) -> Text {
   if plan.wrappers.get(depth) is some(wrapper) {
+    // allow(may-not-terminate): Each level uses up one of the plan's wrappers.
     return call(wrapper.handler, text, () => render(plan, text, depth + 1))
   }
 
@@ -46,6 +47,8 @@ fn render(plan: Plan<Handler>, text: Str, depth: Size = 0) -> Text {
 
 fn fall_through(chain: [Step<Handler>], text: Str) -> Text {
   step = chain.first() else return ""
+
+  // allow(may-not-terminate): Each level uses up one handler of the chain.
   call(step.handler, text, () => fall_through(chain[1..], text))
 }
 
