@@ -11,3 +11,10 @@
 4. Wrappers, before handlers and main handlers go from most specific to least, and after handlers go the opposite way.
 5. A hierarchy is only called impossible if it is, and it comes back with declarations that really clash.
 6. A refused declaration changes nothing, and an accepted one changes no earlier kind's order.
+
+## Other rules
+- Any text is a kind's name, even an empty one, and names are compared byte for byte.
+- A kind can't be declared twice, even with the same parents, since that may be two plugins that chose the same name. Kinds and handlers can't be removed.
+- A handler that's added twice appears twice.
+- A refusal reports one problem, even if there are several. A clash's ring isn't always the shortest one.
+- `declarations()` lists kinds in the order they were accepted, and a batch's parents are accepted before their children.
