@@ -51,6 +51,12 @@ test "parents that are listed far apart make one demand" {
     == ["X(A, M, N, B) lists A before B", "Y(B, A) lists B before A"]
 }
 
+test "a chain of declarations is followed through any place in a list of parents" {
+  clash = clash_of("A; B; M; N B; X M A N; Y B A; Z X Y")
+  expect clash.declarations() == parse("Z X Y; X M A N; N B; Y B A")
+  expect clash.demands.map(demand => demand.reason()) == [:listed, :parent, :listed]
+}
+
 test "an order that only C3 chose is traced to the kind where it chose" {
   expect demands_of("A; B; P A; Q B; X P Q; X2 X; Y B A; Z X2 Y")
     == ["X(P, Q) merges its ancestors with A before B", "Y(B, A) lists B before A"]
@@ -74,6 +80,11 @@ test "every clash is a ring of demands that its declarations really make" (seed:
 fn check_ring(clash: Clash, accepted: Map<Text, List<Text>>) {
   ancestors = clash.refused.parents.flat_map(parent => order(accepted, parent))
   expect clash.demands.size >= 2
+
+  var named: List<Declaration> = [clash.refused]
+  for demand in clash.demands { named.push_unique(demand.declaration) }
+  expect clash.declarations() == named
+
   for i, demand in clash.demands {
     Declaration { kind, parents } = demand.declaration
     expect demand.second == clash.demands[(i + 1) % clash.demands.size].first
@@ -87,6 +98,10 @@ fn check_ring(clash: Clash, accepted: Map<Text, List<Text>>) {
         expect not parents.any(parent => {
           model.is_before(order(accepted, parent), demand.first, demand.second)
         })
+
+        // If declarations did ask for this order, the clash would have left them out.
+        asked_for = model.asked_to_follow(accepted, order(accepted, kind), demand.first)
+        expect not asked_for.has(demand.second)
       }
     }
   }

@@ -27,3 +27,19 @@ pub fn order(parents_of: Map<Text, List<Text>>, kind: Str) -> List<Text>? {
 pub fn is_before<T: Equal + Copy + Owned>(list: [T], first: T, second: T) -> Bool {
   list.find(first) is some(at) and list[at + 1..].has(second)
 }
+
+// Returns what the declarations of `kinds` put after `first`, by themselves or in a chain.
+pub fn asked_to_follow(parents_of: Map<Text, List<Text>>, kinds: [Text], first: Str) -> Set<Text> {
+  var followers = Set<Text>()
+  for _ in kinds {
+    for kind in kinds {
+      var line: List<Text> = [kind]
+      line.extend(parents_of[kind])
+      if line.find_where(name => name == first or followers.has(name)) is some(at) {
+        followers.extend(line[at + 1..])
+      }
+    }
+  }
+
+  followers
+}

@@ -5,6 +5,7 @@ import ./samples { hierarchy, random_declaration }
 
 expect hierarchy("A").order("A") == ["A"]
 expect hierarchy("A").order("B") fails UnknownKind { kind: "B" }
+expect "{UnknownKind { kind: "B" }}" == "the kind B isn't declared"
 
 test "a shared ancestor comes once, after everything that inherits from it" {
   expect hierarchy("O; A O; B O; C A B").order("C") == ["C", "A", "B", "O"]
