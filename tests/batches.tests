@@ -1,6 +1,7 @@
-import lineage { Declaration, Hierarchy }
+import lineage { Declaration, Hierarchy, Refusal }
 import random
 import ./model
+import ./rings { check_cycle, check_ring }
 import ./samples { hierarchy, parse, random_declaration }
 
 expect Hierarchy.of([]).declarations().is_empty()
@@ -65,6 +66,90 @@ test "the order of a batch makes no difference" (seed: u64) {
   } else {
     kinds.declare_all(batch)
     for kind, _ in parents_of { expect kinds.order(kind) == model.order(parents_of, kind) }
+  }
+}
+
+test "batches that build on each other are accepted just when they're possible" (seed: u64) {
+  var rng = random.new(seed), kinds = Hierarchy.new(), accepted = Map<Text, List<Text>>()
+  for _ in 0..8 {
+    batch = random_batch(edit rng, accepted.keys())
+    before = kinds.declarations()
+    var wanted = copy accepted
+    for declaration in batch { wanted[declaration.kind] = declaration.parents }
+    is_possible = wanted.size == accepted.size + batch.size and model.is_possible(wanted)
+
+    kinds.declare_all(batch) catch refusal {
+      expect not is_possible and kinds.declarations() == before
+      check_refusal(refusal, before, batch, wanted)
+      continue
+    }
+
+    expect is_possible
+    accepted = wanted
+    after = kinds.declarations()
+    expect after[..before.size] == before and after.size == accepted.size
+    for i, declaration in after {
+      expect declaration.parents == accepted[declaration.kind]
+      expect declaration.parents.all(parent => after[..i].any(other => other.kind == parent))
+      expect kinds.order(declaration.kind) == model.order(accepted, declaration.kind)
+    }
+
+    // The same kinds, declared all at once and children first, get the same orders.
+    rebuilt = Hierarchy.of(after.reversed())
+    expect rebuilt.declarations().size == after.size
+    for kind, _ in accepted { expect rebuilt.order(kind) == kinds.order(kind) }
+  }
+}
+
+// Makes up a batch that builds on `declared`. Its new names are those of any refused batch again.
+fn random_batch(edit rng: random.Rng, declared: [Text]) -> List<Declaration> {
+  var names = copy declared, batch = List<Declaration>()
+  for _ in 0..rng.below(5) {
+    declaration = random_declaration(edit rng, "k{names.size}", names)
+    names.push(declaration.kind)
+    batch.push(declaration)
+  }
+
+  // Any name may be put in any place, which can make a cycle, use a name twice or leave one out.
+  names.push("stranger")
+  for edit declaration in batch {
+    name = names[rng.below(names.size)]
+    match rng.below(12) {
+      0 => declaration.kind = name
+      1 | 2 => declaration.parents.insert(rng.below(declaration.parents.size + 1), name)
+      else => {}
+    }
+  }
+
+  rng.shuffle(edit batch)
+  batch
+}
+
+// `wanted` has the parents of the kinds that were declared before, and of those in the batch.
+fn check_refusal(
+  refusal: Refusal,
+  before: [Declaration],
+  batch: [Declaration],
+  wanted: Map<Text, List<Text>>,
+) {
+  match refusal {
+    :already_declared(existing, refused) => {
+      at = batch.find_last_where(other => other == refused) else panic("it isn't in the batch")
+      expect existing.kind == refused.kind
+      expect before.has(existing) or batch[..at].has(existing)
+    }
+    :unknown_parent(declaration, parent) =>
+      expect batch.has(declaration) and declaration.parents.has(parent) and not wanted.has(parent)
+    :repeated_parent(declaration, parent) =>
+      expect batch.has(declaration) and model.is_before(declaration.parents, parent, parent)
+    :clash(clash) => {
+      expect batch.has(clash.refused)
+      if model.is_on_cycle(wanted, clash.refused.kind) {
+        check_cycle(clash, batch)
+      } else {
+        check_ring(clash, wanted)
+      }
+    }
   }
 }
 

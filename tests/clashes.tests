@@ -1,6 +1,6 @@
-import lineage { Clash, Declaration, Hierarchy }
+import lineage { Clash, Hierarchy }
 import random
-import ./model
+import ./rings { check_ring }
 import ./samples { parse, random_declaration }
 
 // Returns the clash that the last of the declarations causes.
@@ -75,38 +75,4 @@ test "every clash is a ring of demands that its declarations really make" (seed:
 
     accepted[declaration.kind] = declaration.parents
   }
-}
-
-fn check_ring(clash: Clash, accepted: Map<Text, List<Text>>) {
-  ancestors = clash.refused.parents.flat_map(parent => order(accepted, parent))
-  expect clash.demands.size >= 2
-
-  var named: List<Declaration> = [clash.refused]
-  for demand in clash.demands { named.push_unique(demand.declaration) }
-  expect clash.declarations() == named
-
-  for i, demand in clash.demands {
-    Declaration { kind, parents } = demand.declaration
-    expect demand.second == clash.demands[(i + 1) % clash.demands.size].first
-    expect demand.declaration == clash.refused
-      or (ancestors.has(kind) and accepted[kind] == parents)
-    match demand.reason() {
-      :parent => expect demand.first == kind and parents.has(demand.second)
-      :listed => expect model.is_before(parents, demand.first, demand.second)
-      :merged => {
-        expect model.is_before(order(accepted, kind), demand.first, demand.second)
-        expect not parents.any(parent => {
-          model.is_before(order(accepted, parent), demand.first, demand.second)
-        })
-
-        // If declarations did ask for this order, the clash would have left them out.
-        asked_for = model.asked_to_follow(accepted, order(accepted, kind), demand.first)
-        expect not asked_for.has(demand.second)
-      }
-    }
-  }
-}
-
-fn order(accepted: Map<Text, List<Text>>, kind: Str) -> List<Text> {
-  model.order(accepted, kind) else panic("an accepted kind has an order")
 }

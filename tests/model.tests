@@ -43,3 +43,22 @@ pub fn asked_to_follow(parents_of: Map<Text, List<Text>>, kinds: [Text], first: 
 
   followers
 }
+
+// Says whether the kind is its own ancestor. A name that isn't in `parents_of` has no parents.
+pub fn is_on_cycle(parents_of: Map<Text, List<Text>>, kind: Str) -> Bool {
+  var ancestors = Set.of(parents_of[kind])
+  for _ in 0..parents_of.size {
+    for child, parents in parents_of {
+      if ancestors.has(child) { ancestors.extend(parents) }
+    }
+  }
+
+  ancestors.has(kind)
+}
+
+// Says whether every kind has an order, however the kinds were declared.
+pub fn is_possible(parents_of: Map<Text, List<Text>>) -> Bool {
+  parents_of.all((_, parents) => parents.all(parent => parents_of.has(parent)))
+    and not parents_of.any((kind, _) => is_on_cycle(parents_of, kind))
+    and parents_of.all((kind, _) => order(parents_of, kind) is not none)
+}
