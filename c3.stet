@@ -32,14 +32,37 @@ pub spec fn has_no_repeats<T: Exact + Equal>(order: [T]) -> Bool {
   every a in 0..order.size, b in 0..a { order[a] != order[b] }
 }
 
+// `order` has each item of the lists once and no others, keeps the order of every list, and chooses
+// as C3 does wherever that leaves a choice.
+pub spec fn is_c3_merge<T: Exact + Equal>(order: [T], lists: [List<T>]) -> Bool {
+  has_no_repeats(order)
+    and (every list in lists { keeps(order, list) })
+    and (every item in order {
+      any list in lists { list.has(item) }
+    })
+    and every at, item in order { is_first_choice(lists, order[..at], item) }
+}
+
+// No item that could come next is in an earlier list than `item` is.
+pub spec fn is_first_choice<T: Exact + Equal>(lists: [List<T>], placed: [T], item: T) -> Bool {
+  every i, list in lists, other in list {
+    if could_come_next(lists, placed, other) {
+      any j in 0..=i { lists[j].has(item) }
+    }
+  }
+}
+
+// The item hasn't been placed, but everything that a list puts before it has.
+pub spec fn could_come_next<T: Exact + Equal>(lists: [List<T>], placed: [T], item: T) -> Bool {
+  not placed.has(item) and every list in lists, i in 0..list.size, j in 0..i {
+    if list[i] == item { placed.has(list[j]) }
+  }
+}
+
 // Merges the lists into one that has each of their items once, and keeps the order of every list.
 // The next item is always the first head that isn't in any tail.
 pub fn merge(lists: [List<Int>]) -> Outcome {
-  claim if result is :merged(order) {
-    has_no_repeats(order) and (every list in lists { keeps(order, list) }) and every item in order {
-      any list in lists { list.has(item) }
-    }
-  }
+  claim if result is :merged(order) { is_c3_merge(order, lists) }
 
   // It only gives up if there's no such order at all.
   claim if result is :stuck(_) {
@@ -56,10 +79,20 @@ pub fn merge(lists: [List<Int>]) -> Outcome {
     // The counts stay exact, and what's been merged of each list is the part before its head.
     invariant counts_tails(in_tails, queues)
     invariant every queue in queues { is_placed_up_to_head(merged, queue) }
+    invariant has_no_repeats(merged) and every placed in merged {
+      any list in lists { list.has(placed) }
+    }
 
+    invariant every at, placed in merged { is_first_choice(lists, merged[..at], placed) }
+
+    proof first_free_head_is_first_choice(lists, queues, merged, item)
     spec queues_before = queues
     spec merged_before = merged
     merged.push(item)
+    prove every at, placed in merged { is_first_choice(lists, merged[..at], placed) } by {
+      prove merged[..at] == merged_before[..at]
+    }
+
     remove_head(edit queues, edit in_tails, item)
     prove every i in 0..queues.size { is_placed_up_to_head(merged, queues[i]) } by {
       placing_keeps_order(merged_before, item, queues_before[i], queues[i])
@@ -74,6 +107,16 @@ pub fn merge(lists: [List<Int>]) -> Outcome {
   }
 
   :stuck(find_ring(queues, unfinished))
+}
+
+// `is_c3_merge` leaves no choice, so it says what the order is.
+pub proof fn only_one_merge<T: Exact + Equal>(lists: [List<T>], a: [T], b: [T]) {
+  require is_c3_merge(a, lists), is_c3_merge(b, lists)
+  claim a == b
+
+  merges_start_alike(lists, a, b, min(a.size, b.size))
+  if a.size < b.size { prove a.has(b[a.size]) }
+  if b.size < a.size { prove b.has(a[b.size]) }
 }
 
 // Counts how often each item is in a tail, so that testing a head doesn't take a search.
@@ -98,13 +141,11 @@ fn count_tails(queues: [Queue]) -> Map<Int, Int> {
 
 fn first_free_head(queues: [Queue], in_tails: Map<Int, Int>) -> Int? {
   proved require counts_tails(in_tails, queues)
-  claim if result is some(item) {
-    is_free(queues, item) and any queue in queues { queue.head() == item }
-  } else {
-    is_stuck(queues)
-  }
+  claim if result is some(item) { is_first_free_head(queues, item) } else { is_stuck(queues) }
 
-  for queue in queues {
+  for done, queue in queues {
+    invariant every i in 0..done { is_blocked(queues, queues[i]) }
+
     if queue.head() is some(head) and (in_tails.get(head) else 0) == 0 { return head }
   }
 

@@ -18,9 +18,17 @@ spec fn is_free(queues: [Queue], item: Int) -> Bool {
   every queue in queues { not queue.holds_back(item) }
 }
 
+spec fn is_blocked(queues: [Queue], queue: Queue) -> Bool {
+  if queue.head() is some(head) { not is_free(queues, head) } else { true }
+}
+
 spec fn is_stuck(queues: [Queue]) -> Bool {
-  every queue in queues {
-    if queue.head() is some(head) { not is_free(queues, head) }
+  every queue in queues { is_blocked(queues, queue) }
+}
+
+spec fn is_first_free_head(queues: [Queue], item: Int) -> Bool {
+  is_free(queues, item) and any i, queue in queues {
+    queue.head() == item and every j in 0..i { is_blocked(queues, queues[j]) }
   }
 }
 
@@ -45,6 +53,25 @@ proof fn placing_keeps_order(merged: [Int], item: Int, before: Queue, after: Que
   claim is_placed_up_to_head(merged + [item], after)
 }
 
+// An item that could come next heads every queue that has it, so it's a free head.
+proof fn first_free_head_is_first_choice(
+  lists: [List<Int>],
+  queues: [Queue],
+  merged: [Int],
+  item: Int,
+) {
+  require queues.size == lists.size, every i, queue in queues { queue.items == lists[i] }
+  require every queue in queues { is_placed_up_to_head(merged, queue) }
+  require is_first_free_head(queues, item)
+  claim is_first_choice(lists, merged, item)
+
+  prove every i, list in lists, other in list {
+    if could_come_next(lists, merged, other) {
+      queues[i].head() == other and is_free(queues, other)
+    }
+  }
+}
+
 // Whichever head an order put first, it would be ahead of the head that it waits for.
 proof fn no_order_when_stuck(queues: [Queue], unfinished: Int, order: [Int]) {
   require is_stuck(queues), 0 <= unfinished < queues.size, queues[unfinished].head() is not none
@@ -61,4 +88,37 @@ proof fn no_head_is_early(queues: [Queue], order: [Int], count: Int) {
   claim every queue in queues, a in 0..count { queue.head() != order[a] }
 
   if count > 0 { no_head_is_early(queues, order, count - 1) }
+}
+
+proof fn merges_start_alike<T: Exact + Equal>(lists: [List<T>], a: [T], b: [T], count: Int) {
+  require is_c3_merge(a, lists), is_c3_merge(b, lists), 0 <= count <= min(a.size, b.size)
+  claim a[..count] == b[..count]
+
+  if count > 0 {
+    merges_start_alike(lists, a, b, count - 1)
+    next_could_come_next(lists, a, count - 1)
+    next_could_come_next(lists, b, count - 1)
+    only_one_first_choice(lists, a[..count - 1], a[count - 1], b[count - 1], lists.size)
+  }
+}
+
+proof fn next_could_come_next<T: Exact + Equal>(lists: [List<T>], order: [T], at: Int) {
+  require has_no_repeats(order), every list in lists { keeps(order, list) }, 0 <= at < order.size
+  claim could_come_next(lists, order[..at], order[at])
+}
+
+// The first list that has either item has both, and then neither can be behind the other.
+proof fn only_one_first_choice<T: Exact + Equal>(
+  lists: [List<T>],
+  placed: [T],
+  a: T,
+  b: T,
+  count: Int,
+) {
+  require could_come_next(lists, placed, a), is_first_choice(lists, placed, a)
+  require could_come_next(lists, placed, b), is_first_choice(lists, placed, b)
+  require 0 <= count <= lists.size
+  claim a == b or every i in 0..count { not lists[i].has(a) and not lists[i].has(b) }
+
+  if count > 0 { only_one_first_choice(lists, placed, a, b, count - 1) }
 }
