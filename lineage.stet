@@ -5,7 +5,9 @@ pub module
 
 part batches, clashes, handlers, proofs/naming, proofs/ordering
 
-import ./c3 { Link, has_no_repeats, keeps, never_reverses }
+import ./c3 {
+  Link, could_come_next, has_no_repeats, is_c3_merge, is_first_choice, keeps, never_reverses,
+}
 
 // A kind and its parents. A parent that's listed earlier takes precedence.
 pub data Declaration { kind: Text, parents: List<Text> = [] }
@@ -51,6 +53,7 @@ type Kind { parents: List<Id>, order: List<Id> }
 // Hierarchy is never impossible.
 pub type Hierarchy { kinds: Map<Text, Kind> }
   claim all_are_in_order(@kinds.values())
+  claim all_follow_c3(@kinds.values())
 
 pub fn Hierarchy.new() -> Hierarchy { Hierarchy { kinds: Map() } }
 
@@ -78,6 +81,7 @@ pub fn Hierarchy.declare(edit self, kind: Str, parents: [Text] = []) fails Refus
       spec merged = ancestors
       added = Kind { parents: parent_ids, order: [@kinds.size] + ancestors }
       proof adding_keeps_all_in_order(before, merged, added)
+      proof adding_follows_c3(before, merged, added)
       spec after = before + [added]
       @kinds[kind] = added
       prove @kinds.values() == after
@@ -107,6 +111,9 @@ pub fn Hierarchy.order(self, kind: Str) -> List<Text> fails UnknownKind {
     every ancestor in result { @has(ancestor) and keeps(result, @order_of(ancestor)) }
   }
 
+  // Of the orders that would do, it's C3's.
+  claim if succeeds { is_c3_merge(result[1..], @lists_for(@parents_of(kind))) }
+
   // Nothing gets in but by way of a parent.
   claim if succeeds {
     every ancestor in result {
@@ -123,6 +130,7 @@ pub fn Hierarchy.order(self, kind: Str) -> List<Text> fails UnknownKind {
 
   found = @kinds.get(kind) else fail UnknownKind { kind }
   proof names_are_in_order(self, kind)
+  proof names_follow_c3(self, kind)
   @names(found.order)
 }
 
@@ -164,8 +172,7 @@ fn Hierarchy.find_parents(self, declaration: Declaration) -> List<Id> fails Refu
 // C3 merges each parent's order, and last of all the list of parents itself.
 fn Hierarchy.lists_to_merge(self, parents: [Id]) -> List<List<Id>> {
   proved require every parent in parents { 0 <= parent < @kinds.size }
-  claim result.size == parents.size + 1 and result[parents.size] == parents
-  claim every i, parent in parents { result[i] == @kinds.values()[parent].order }
+  claim result == id_lists(@kinds.values(), parents)
 
   var lists = parents.map(parent => copy @kinds.value_at(parent).order)
   lists.push(parents)
@@ -192,6 +199,11 @@ pub spec fn Hierarchy.order_of(self, kind: Str) -> [Text] {
 pub spec fn Hierarchy.parents_of(self, kind: Str) -> [Text] {
   found = @kinds.get(kind) else return []
   named(@kinds.keys(), found.parents)
+}
+
+// What C3 merges for a kind with these parents.
+pub spec fn Hierarchy.lists_for(self, parents: [Text]) -> [List<Text>] {
+  parents.map(parent => @order_of(parent)) + [parents]
 }
 
 // The order keeps that of the list of parents, and that of each parent's own ancestors.

@@ -113,3 +113,92 @@ proof fn numbering_keeps_order(hierarchy: Hierarchy, order: [Text], ids: [Id]) {
 
   claim keeps(numbered(hierarchy, order), ids)
 }
+
+proof fn names_follow_c3(hierarchy: Hierarchy, kind: Str) {
+  require hierarchy.has(kind)
+
+  spec order = hierarchy.order_of(kind)
+  spec lists = hierarchy.lists_for(hierarchy.parents_of(kind))
+  claim order.size > 0 and is_c3_merge(order[1..], lists)
+
+  names = hierarchy.kinds.keys()
+  kinds = hierarchy.kinds.values()
+  id = hierarchy.kinds.position(kind) else return
+  found = kinds[id]
+  ids = id_lists(kinds, found.parents)
+  name_leads_to_id(hierarchy, id)
+  prove follows_c3(kinds, found)
+  prove order == named(names, found.order)
+  prove order[1..] == named(names, found.order[1..])
+  prove every p, parent in found.parents {
+    lists[p] == named(names, ids[p]) and are_ids(names, ids[p])
+  } by {
+    name_leads_to_id(hierarchy, parent)
+  }
+
+  prove are_named(names, ids, lists)
+  naming_keeps_merge(names, found.order[1..], ids, lists)
+}
+
+spec fn are_named(names: [Text], ids: [List<Id>], lists: [List<Text>]) -> Bool {
+  lists.size == ids.size
+    and every i, list in ids { are_ids(names, list) and lists[i] == named(names, list) }
+}
+
+proof fn naming_keeps_merge(names: [Text], order: [Id], ids: [List<Id>], lists: [List<Text>]) {
+  require has_no_repeats(names), are_named(names, ids, lists), is_c3_merge(order, ids)
+
+  spec renamed = named(names, order)
+  claim is_c3_merge(renamed, lists)
+
+  prove are_ids(names, order)
+  prove has_no_repeats(renamed)
+  prove every i, list in lists { keeps(renamed, list) } by {
+    naming_keeps_order(names, order, ids[i])
+  }
+
+  prove every item in renamed {
+    any list in lists { list.has(item) }
+  }
+
+  prove every at, item in renamed { is_first_choice(lists, renamed[..at], item) } by {
+    prove renamed[..at] == named(names, order[..at])
+    naming_keeps_choice(names, order[..at], order[at], ids, lists)
+  }
+}
+
+proof fn naming_keeps_choice(
+  names: [Text],
+  placed: [Id],
+  id: Id,
+  ids: [List<Id>],
+  lists: [List<Text>],
+) {
+  require has_no_repeats(names), are_named(names, ids, lists), are_ids(names, placed)
+  require 0 <= id < names.size, is_first_choice(ids, placed, id)
+  claim is_first_choice(lists, named(names, placed), names[id])
+
+  prove every i, list in lists, at, other in list {
+    if could_come_next(lists, named(names, placed), other) {
+      could_come_next(ids, placed, ids[i][at])
+    }
+  } by {
+    numbering_keeps_next(names, placed, ids[i][at], ids, lists)
+  }
+
+  prove every j, list in ids {
+    if list.has(id) { lists[j].has(names[id]) }
+  }
+}
+
+proof fn numbering_keeps_next(
+  names: [Text],
+  placed: [Id],
+  id: Id,
+  ids: [List<Id>],
+  lists: [List<Text>],
+) {
+  require has_no_repeats(names), are_named(names, ids, lists), are_ids(names, placed)
+  require 0 <= id < names.size, could_come_next(lists, named(names, placed), names[id])
+  claim could_come_next(ids, placed, id)
+}

@@ -53,3 +53,43 @@ proof fn keeping_is_transitive(outer: [Int], middle: [Int], inner: [Int]) {
   require keeps(outer, middle), keeps(middle, inner)
   claim keeps(outer, inner)
 }
+
+spec fn all_follow_c3(kinds: [Kind]) -> Bool {
+  every kind in kinds { follows_c3(kinds, kind) }
+}
+
+spec fn follows_c3(kinds: [Kind], kind: Kind) -> Bool {
+  opaque
+  kind.order.size > 0 and is_c3_merge(kind.order[1..], id_lists(kinds, kind.parents))
+}
+
+spec fn id_lists(kinds: [Kind], parents: [Id]) -> [List<Id>] {
+  claim result.size == parents.size + 1 and result[parents.size] == parents
+  claim every i, parent in parents {
+    if 0 <= parent < kinds.size { result[i] == kinds[parent].order }
+  }
+
+  parents.map(parent => if 0 <= parent < kinds.size { kinds[parent].order } else { [] }) + [parents]
+}
+
+proof fn adding_follows_c3(kinds: [Kind], ancestors: [Id], added: Kind) {
+  require all_are_in_order(kinds), all_follow_c3(kinds), added.order == [kinds.size] + ancestors
+  require every parent in added.parents { 0 <= parent < kinds.size }
+  require is_c3_merge(ancestors, id_lists(kinds, added.parents))
+  claim all_follow_c3(kinds + [added])
+
+  prove added.order[1..] == ancestors
+  prove follows_c3(kinds, added)
+
+  adding_leaves_merge_alone(kinds, added, added)
+  prove every kind in kinds { follows_c3(kinds + [added], kind) } by {
+    adding_leaves_merge_alone(kinds, added, kind)
+  }
+}
+
+proof fn adding_leaves_merge_alone(kinds: [Kind], added: Kind, kind: Kind) {
+  require follows_c3(kinds, kind), every parent in kind.parents { 0 <= parent < kinds.size }
+  claim follows_c3(kinds + [added], kind)
+
+  prove id_lists(kinds + [added], kind.parents) == id_lists(kinds, kind.parents)
+}
