@@ -5,8 +5,7 @@ part proofs/merging
 // Says that the list or declaration numbered `source` puts `first` somewhere before `second`.
 pub data Link { source: Int, first: Int, second: Int }
 
-// The links of a merge that's stuck form a ring, where each one's `second` is the next one's
-// `first`.
+// The links of a merge that's stuck form a ring.
 pub type Outcome = merged(List<Int>) | stuck(List<Link>)
 
 // One of the lists that are being merged. The items before `at` have been placed, the one at `at`
@@ -30,6 +29,26 @@ pub spec fn never_reverses<T: Exact + Equal>(order: [T], list: [T]) -> Bool {
 
 pub spec fn has_no_repeats<T: Exact + Equal>(order: [T]) -> Bool {
   every a in 0..order.size, b in 0..a { order[a] != order[b] }
+}
+
+pub spec fn is_before<T: Exact + Equal>(list: [T], first: T, second: T) -> Bool {
+  any j in 0..list.size, i in 0..j { list[i] == first and list[j] == second }
+}
+
+// The links lead from `start` to `goal`, with each one's `second` as the next one's `first`.
+pub spec fn is_path(links: [Link], start: Int, goal: Int) -> Bool {
+  links.size > 0
+    and links[0].first == start
+    and links[links.size - 1].second == goal
+    and every i in 1..links.size { links[i - 1].second == links[i].first }
+}
+
+pub spec fn is_ring(links: [Link]) -> Bool {
+  links.size > 0 and is_path(links, links[0].first, links[0].first)
+}
+
+pub spec fn Link.is_in(self, lists: [List<Int>]) -> Bool {
+  0 <= @source < lists.size and is_before(lists[@source], @first, @second)
 }
 
 // `order` has each item of the lists once and no others, keeps the order of every list, and chooses
@@ -69,6 +88,10 @@ pub fn merge(lists: [List<Int>]) -> Outcome {
     every order: List<Int> {
       not every list in lists { keeps(order, list) }
     }
+  }
+
+  claim if result is :stuck(ring) {
+    is_ring(ring) and every link in ring { link.is_in(lists) }
   }
 
   var queues = lists.map(items => Queue { items })
@@ -172,13 +195,22 @@ fn remove_head(edit queues: [Queue], edit in_tails: Map<Int, Int>, item: Int) {
 // Once the merge is stuck, every head is in the tail of some queue, and so waits for that queue's
 // head. Going from each queue to the one that it waits for has to come round to one again.
 fn find_ring(queues: [Queue], start: Int) -> List<Link> {
-  var holder_of = Map<Int, Int>()
-  for source, queue in reverse queues {
-    for item in queue.tail() { holder_of[item] = source }
-  }
+  proved require is_stuck(queues) and is_unfinished(queues, start)
+  claim is_ring(result) and every link in result { is_waiting(queues, link) }
 
+  holder_of = find_holders(queues)
   var visited = Set<Int>(), links = List<Link>(), waiting = start
   loop {
+    invariant is_unfinished(queues, waiting) and links.size == visited.size
+    invariant every i, link in links {
+      is_waiting(queues, link)
+        and is_unfinished(queues, visited.key_at(i))
+        and queues[visited.key_at(i)].head() == link.second
+    }
+
+    invariant every i in 1..links.size { links[i].second == links[i - 1].first }
+    invariant if links.last() is some(last) { queues[waiting].head() == last.first }
+
     if visited.position(waiting) is some(ring_start) { return links[ring_start..].reversed() }
     visited.add(waiting)
     second = queues[waiting].head() else panic("a queue that waits has a head")
@@ -186,4 +218,31 @@ fn find_ring(queues: [Queue], start: Int) -> List<Link> {
     first = queues[waiting].head() else panic("a queue with a tail has a head")
     links.push(Link { source: waiting, first, second })
   }
+}
+
+// Returns the first queue that has each item in its tail.
+fn find_holders(queues: [Queue]) -> Map<Int, Int> {
+  claim are_holders(result, queues)
+  claim every queue in queues, item in queue.tail() { result.has(item) }
+
+  var holder_of = Map<Int, Int>()
+  for source, queue in reverse queues {
+    invariant are_holders(holder_of, queues)
+    invariant every later in source..queues.size, item in queues[later].tail() {
+      holder_of.has(item)
+    }
+
+    for done, item in queue.tail() {
+      invariant are_holders(holder_of, queues)
+      invariant every later in source + 1..queues.size, held in queues[later].tail() {
+        holder_of.has(held)
+      }
+
+      invariant every held in queue.tail()[..done] { holder_of.has(held) }
+
+      holder_of[item] = source
+    }
+  }
+
+  holder_of
 }

@@ -32,6 +32,23 @@ spec fn is_first_free_head(queues: [Queue], item: Int) -> Bool {
   }
 }
 
+spec fn is_unfinished(queues: [Queue], source: Int) -> Bool {
+  0 <= source < queues.size and queues[source].head() is not none
+}
+
+// The link's `first` heads its queue, and its `second` is in that queue's tail.
+spec fn is_waiting(queues: [Queue], link: Link) -> Bool {
+  0 <= link.source < queues.size
+    and queues[link.source].head() == link.first
+    and queues[link.source].holds_back(link.second)
+}
+
+spec fn are_holders(holder_of: Map<Int, Int>, queues: [Queue]) -> Bool {
+  every item, source in holder_of {
+    0 <= source < queues.size and queues[source].holds_back(item)
+  }
+}
+
 spec fn has_advanced(before: Queue, after: Queue, item: Int) -> Bool {
   after.items == before.items
     and after.at == if before.head() == item { before.at + 1 } else { before.at }
