@@ -19,20 +19,34 @@ pub fn Hierarchy.declare_all(edit self, batch: [Declaration]) fails Refusal {
 
   proof maps_go_by_entries()
   size_before = @kinds.size
+  @declare_each(batch) catch refusal {
+    @truncate(size_before)
+    fail refusal
+  }
+}
+
+// Stops at the first refusal, and keeps the kinds that were accepted before it.
+fn Hierarchy.declare_each(edit self, batch: [Declaration]) fails Refusal {
+  claim @extends(old self)
+  claim every kind: Text {
+    if (old self).has(kind) { @agrees_with(old self, kind) }
+  }
+
   for position in parents_first(batch, @index_batch(batch)) {
     invariant @extends(old self)
 
-    @declare(batch[position].kind, batch[position].parents) catch refusal {
-      @truncate(size_before)
-      fail refusal
-    }
+    @declare(batch[position].kind, batch[position].parents)
   }
 }
 
 // Returns the position in the batch of each kind, all of which have to be new.
 fn Hierarchy.index_batch(self, batch: [Declaration]) -> Map<Text, Int> fails Refusal {
+  claim if succeeds { is_index(result, batch) }
+
   var positions = Map<Text, Int>()
   for position, declaration in batch {
+    invariant is_index(positions, batch[..position])
+
     @refuse_if_declared(declaration)
     if positions.put(declaration.kind, position) is some(earlier) {
       fail :already_declared(batch[earlier], declaration)
@@ -63,12 +77,17 @@ type Visit { position: Int, parents_seen: Size = 0 }
 // Returns the batch's positions, with each kind after its parents. The search keeps its own stack,
 // so that a deep hierarchy can't overflow the real one.
 fn parents_first(batch: [Declaration], positions: Map<Text, Int>) -> List<Int> fails Refusal {
+  proved require is_index(positions, batch)
+  claim if fails refusal { refusal is :clash(clash) and clash.is_cycle_in(batch) }
+
   var progress = List.filled(batch.size, Progress.unseen), sorted = List<Int>()
   for start in 0..batch.size {
     if progress[start] != :unseen { continue }
     progress[start] = :on_path
     var path: List<Visit> = [Visit { position: start }]
     while path.pop() is some(visit) {
+      invariant is_line_of_descent(batch, path)
+
       name = batch[visit.position].parents.get(visit.parents_seen) else {
         progress[visit.position] = :placed
         sorted.push(visit.position)

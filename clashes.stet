@@ -16,6 +16,12 @@ pub type Reason =
 
 // Returns the refused declaration, and then each other one that makes a demand, once.
 pub fn Clash.declarations(self) -> List<Declaration> {
+  claim result.size > 0 and result[0] == @refused and has_no_repeats(result)
+  claim every declaration: Declaration {
+    result.has(declaration)
+      == (declaration == @refused or @demands.any(demand => demand.declaration == declaration))
+  }
+
   Set.of([@refused] + @demands.map(demand => copy demand.declaration)).into_list()
 }
 
@@ -49,6 +55,9 @@ Demand is Shown {
 
 // Each of the declarations has the next as a parent, and the last has the first.
 fn cycle_of(cycle: [Declaration]) -> Clash {
+  proved require is_cycle(cycle)
+  claim result.is_cycle_in(cycle) and result.refused == cycle[0]
+
   demands = List.filled_by(cycle.size, i => {
     Demand { declaration: cycle[i], first: cycle[i].kind, second: cycle[(i + 1) % cycle.size].kind }
   })
@@ -58,24 +67,68 @@ fn cycle_of(cycle: [Declaration]) -> Clash {
 
 // The sources of the ring's links are positions in `lists_to_merge(parents)`.
 fn Hierarchy.explain(self, refused: Declaration, parents: [Id], ring: [Link]) -> Clash {
-  demands = ring.flat_map(link => {
-    if link.source == parents.size { return [@demand(refused, link)] }
-    origins = @origins(parents[link.source], link.first, link.second)
-    origins.map(origin => @demand(@declaration_at(origin.source), origin))
-  })
+  proved require not @has(refused.kind) and are_ids(@kinds.keys(), parents)
+  proved require refused.parents == named(@kinds.keys(), parents)
+  proved require is_ring(ring)
+    and every link in ring { link.is_in(id_lists(@kinds.values(), parents)) }
+  claim result.refused == refused and @has_conflict(result)
+
+  spec names = @kinds.keys()
+  var demands = List<Demand>()
+  for done, link in ring {
+    invariant every demand in demands { @is_bound_by(refused, demand) }
+    invariant if done == 0 {
+      demands.size == 0
+    } else {
+      leads(demands, name_of(names, ring[0].first), name_of(names, ring[done - 1].second))
+    }
+
+    demands.append(@demands_behind(refused, parents, link))
+  }
 
   Clash { refused, demands }
 }
 
+fn Hierarchy.demands_behind(self, refused: Declaration, parents: [Id], link: Link) -> List<Demand> {
+  proved require not @has(refused.kind) and are_ids(@kinds.keys(), parents)
+  proved require refused.parents == named(@kinds.keys(), parents)
+  proved require link.is_in(id_lists(@kinds.values(), parents))
+  claim leads(result, name_of(@kinds.keys(), link.first), name_of(@kinds.keys(), link.second))
+  claim every demand in result { @is_bound_by(refused, demand) }
+
+  if link.source == parents.size { return [@demand(refused, link)] }
+  origins = @origins(parents[link.source], link.first, link.second)
+  demands = origins.map(origin => @demand(@declaration_at(origin.source), origin))
+  prove every i, demand in demands { @is_bound_by(refused, demand) } by {
+    naming_keeps_demand(self, origins[i], demand)
+    name_leads_to_id(self, parents[link.source])
+    prove @order_of(refused.parents[link.source]).has(demand.declaration.kind)
+  }
+
+  demands
+}
+
 fn Hierarchy.demand(self, declaration: Declaration, link: Link) -> Demand {
+  proved require 0 <= link.first < @kinds.size and 0 <= link.second < @kinds.size
+
   Demand { declaration, first: @kinds.key_at(link.first), second: @kinds.key_at(link.second) }
 }
 
 // Returns links that lead from `first` to `second`, which a kind's order has that way round. Their
 // sources are the kinds that established this, which may be far above the one that inherited it.
 fn Hierarchy.origins(self, id: Id, first: Id, second: Id) -> List<Link> {
+  spec kinds = @kinds.values()
+
+  proved require 0 <= id < kinds.size and is_before(kinds[id].order, first, second)
+  claim is_path(result, first, second)
+  claim every link in result {
+    kinds[id].order.has(link.source)
+      and is_between_kinds(kinds, link)
+      and (is_stated(kinds, link) or is_chosen(kinds, link))
+  }
+
   order = @kinds.value_at(id).order
-  if shortest_path(@stated_links(order), first, second) is some(path) { return join_runs(path) }
+  if shortest_path(@stated_links(order), first, second) is some(path) { return @join_runs(path) }
 
   // The most general kind that has both can't have inherited their order.
   source = order.last_where(ancestor => {
@@ -83,16 +136,24 @@ fn Hierarchy.origins(self, id: Id, first: Id, second: Id) -> List<Link> {
     inherited.has(first) and inherited.has(second)
   }) else panic("the kind's own order has both")
 
+  proof most_general_chose(kinds, id, Link { source, first, second })
   [Link { source, first, second }]
 }
 
 // Returns what these kinds' declarations say outright: that each kind comes before its parents, and
 // each parent before the next.
 fn Hierarchy.stated_links(self, ids: [Id]) -> List<Link> {
+  proved require every id in ids { 0 <= id < @kinds.size }
+  claim every link in result { ids.has(link.source) and is_stated(@kinds.values(), link) }
+
   var links = List<Link>()
   for source in ids {
+    invariant every link in links { ids.has(link.source) and is_stated(@kinds.values(), link) }
+
     parents = @kinds.value_at(source).parents
     for i, parent in parents {
+      invariant every link in links { ids.has(link.source) and is_stated(@kinds.values(), link) }
+
       links.push(Link { source, first: source, second: parent })
       if i > 0 {
         links.push(Link { source, first: parents[i - 1], second: parent })
@@ -104,21 +165,17 @@ fn Hierarchy.stated_links(self, ids: [Id]) -> List<Link> {
 }
 
 fn shortest_path(links: [Link], start: Id, goal: Id) -> List<Link>? {
-  // The search goes backward from the goal, so that the path can be read off forward.
-  links_into = links.group_by(link => link.second)
-  var onward = Map<Id, Link>(), queue = Deque<Id>()
-  queue.push_back(goal)
-  while queue.pop_front() is some(id) {
-    incoming = links_into.get(id) else continue
-    for link in incoming {
-      if onward.has(link.first) { continue }
-      onward[link.first] = link
-      queue.push_back(link.first)
-    }
+  proved require start != goal
+  claim if result is some(path) {
+    is_path(path, start, goal) and every link in path { links.has(link) }
   }
 
+  onward = steps_toward(links, goal)
   var path = List<Link>(), at = start
   while at != goal {
+    invariant if path.size == 0 { at == start } else { is_path(path, start, at) }
+    invariant every link in path { links.has(link) }
+
     link = try onward.get(at)
     path.push(link)
     at = link.second
@@ -127,9 +184,115 @@ fn shortest_path(links: [Link], start: Id, goal: Id) -> List<Link>? {
   path
 }
 
+// Returns the link to take from each kind that leads to the goal. The search goes backward from the
+// goal, so that a path can be read off forward.
+fn steps_toward(links: [Link], goal: Id) -> Map<Id, Link> {
+  claim every id, link in result { link.first == id and links.has(link) }
+
+  links_into = links.group_by(link => link.second)
+  var onward = Map<Id, Link>(), queue = Deque<Id>()
+  queue.push_back(goal)
+  while queue.pop_front() is some(id) {
+    invariant every from, link in onward { link.first == from and links.has(link) }
+
+    incoming = links_into.get(id) else continue
+    for link in incoming {
+      invariant every from, step in onward { step.first == from and links.has(step) }
+
+      if onward.has(link.first) { continue }
+      onward[link.first] = link
+      queue.push_back(link.first)
+    }
+  }
+
+  onward
+}
+
 // Makes one link of each run that comes from a single declaration.
-fn join_runs(path: [Link]) -> List<Link> {
-  path
-    .chunks_by(link => link.source)
-    .map(run => Link { ..run[0], second: run[run.size - 1].second })
+fn Hierarchy.join_runs(self, path: [Link]) -> List<Link> {
+  spec kinds = @kinds.values()
+
+  proved require path.size > 0 and is_path(path, path[0].first, path[path.size - 1].second)
+  proved require every link in path { is_stated(kinds, link) }
+  claim is_path(result, path[0].first, path[path.size - 1].second)
+  claim every link in result {
+    is_stated(kinds, link) and path.any(part => part.source == link.source)
+  }
+
+  var joined = List<Link>()
+  for done, link in path {
+    invariant if done == 0 {
+      joined.size == 0
+    } else {
+      is_path(joined, path[0].first, path[done - 1].second)
+    }
+
+    invariant every run in joined {
+      is_stated(kinds, run) and path.any(part => part.source == run.source)
+    }
+
+    if edit joined.last() is some(run) and run.source == link.source {
+      proof stated_links_join(kinds, run, link)
+      run.second = link.second
+    } else {
+      joined.push(link)
+    }
+  }
+
+  joined
+}
+
+// The claims about clashes are written in terms of these definitions, which are never compiled.
+
+// The demands lead from `start` to `goal`, with each one's `second` as the next one's `first`.
+pub spec fn leads(demands: [Demand], start: Text, goal: Text) -> Bool {
+  demands.size > 0
+    and demands[0].first == start
+    and demands[demands.size - 1].second == goal
+    and every i in 1..demands.size { demands[i - 1].second == demands[i].first }
+}
+
+pub spec fn Clash.is_ring(self) -> Bool {
+  @demands.size > 0 and leads(@demands, @demands[0].first, @demands[0].first)
+}
+
+// The refused kind inherits from itself, by way of some of these declarations.
+pub spec fn Clash.is_cycle_in(self, declarations: [Declaration]) -> Bool {
+  @is_ring() and @demands[0].declaration == @refused and every demand in @demands {
+    declarations.has(demand.declaration)
+      and demand.reason() == :parent
+      and demand.first == demand.declaration.kind
+      and demand.declaration.parents.has(demand.second)
+  }
+}
+
+// The refused kind would have to meet a ring of demands.
+pub spec fn Hierarchy.has_conflict(self, clash: Clash) -> Bool {
+  clash.is_ring() and every demand in clash.demands { @is_bound_by(clash.refused, demand) }
+}
+
+// The demand is really made, by the refused declaration or by that of one of its ancestors.
+pub spec fn Hierarchy.is_bound_by(self, refused: Declaration, demand: Demand) -> Bool {
+  opaque
+  maker = demand.declaration
+  is_inherited = @has_declaration(maker)
+    and any parent in refused.parents { @order_of(parent).has(maker.kind) }
+  (maker == refused or is_inherited) and @bears_out(demand)
+}
+
+// The demand's declaration makes it, for the reason that it gives.
+pub spec fn Hierarchy.bears_out(self, demand: Demand) -> Bool {
+  Declaration { kind, parents } = demand.declaration
+  match demand.reason() {
+    :parent => demand.first == kind and parents.has(demand.second)
+    :listed => is_before(parents, demand.first, demand.second)
+    :merged => @chose(kind, demand.first, demand.second)
+  }
+}
+
+// The kind's order has `first` before `second`, and it didn't inherit that.
+pub spec fn Hierarchy.chose(self, kind: Str, first: Text, second: Text) -> Bool {
+  is_before(@order_of(kind), first, second) and not any parent in @parents_of(kind) {
+    @order_of(parent).has(first) and @order_of(parent).has(second)
+  }
 }

@@ -3,10 +3,11 @@
 
 pub module
 
-part batches, clashes, handlers, proofs/naming, proofs/ordering
+part batches, clashes, handlers, proofs/batching, proofs/blaming, proofs/naming, proofs/ordering
 
 import ./c3 {
-  Link, could_come_next, has_no_repeats, is_c3_merge, is_first_choice, keeps, never_reverses,
+  Link, could_come_next, has_no_repeats, is_before, is_c3_merge, is_first_choice, is_path, is_ring,
+  keeps, never_reverses,
 }
 
 // A kind and its parents. A parent that's listed earlier takes precedence.
@@ -65,6 +66,8 @@ pub fn Hierarchy.declare(edit self, kind: Str, parents: [Text] = []) fails Refus
 
   claim if fails { identical(self, old self) } else { @extends(old self) }
   claim every other: Text { other == kind or @agrees_with(old self, other) }
+
+  claim if fails refusal { @justifies(refusal, Declaration { kind, parents }) }
 
   // A new kind with known parents is only refused if no order at all would satisfy them.
   claim if fails and not @has(kind) and parents.all(parent => @has(parent)) {
@@ -140,6 +143,11 @@ pub fn Hierarchy.declarations(self) -> List<Declaration> {
 }
 
 fn Hierarchy.refuse_if_declared(self, declaration: Declaration) fails Refusal {
+  claim fails == @has(declaration.kind)
+  claim if fails refusal {
+    refusal is :already_declared(_, _) and @justifies(refusal, declaration)
+  }
+
   if @kinds.position(declaration.kind) is some(id) {
     fail :already_declared(@declaration_at(id), declaration)
   }
@@ -155,6 +163,8 @@ fn Hierarchy.find_parents(self, declaration: Declaration) -> List<Id> fails Refu
     declaration.parents.any(parent => parent == declaration.kind or not @has(parent))
       or not has_no_repeats(declaration.parents)
   }
+
+  claim if fails refusal { @justifies(refusal, declaration) }
 
   var ids = Set<Id>()
   for done, parent in declaration.parents {
@@ -180,6 +190,10 @@ fn Hierarchy.lists_to_merge(self, parents: [Id]) -> List<List<Id>> {
 }
 
 fn Hierarchy.declaration_at(self, id: Id) -> Declaration {
+  proved require 0 <= id < @kinds.size
+  claim result.kind == @kinds.key_at(id) and @has_declaration(result)
+
+  proof name_leads_to_id(self, id)
   Declaration { kind: @kinds.key_at(id), parents: @names(@kinds.value_at(id).parents) }
 }
 
@@ -199,6 +213,26 @@ pub spec fn Hierarchy.order_of(self, kind: Str) -> [Text] {
 pub spec fn Hierarchy.parents_of(self, kind: Str) -> [Text] {
   found = @kinds.get(kind) else return []
   named(@kinds.keys(), found.parents)
+}
+
+pub spec fn Hierarchy.has_declaration(self, declaration: Declaration) -> Bool {
+  @has(declaration.kind) and @parents_of(declaration.kind) == declaration.parents
+}
+
+// The refusal is of this declaration, and what it says is true.
+pub spec fn Hierarchy.justifies(self, refusal: Refusal, declaration: Declaration) -> Bool {
+  match refusal {
+    :already_declared(existing, refused) =>
+      refused == declaration and existing.kind == refused.kind and @has_declaration(existing)
+    :unknown_parent(refused, parent) => refused == declaration
+      and refused.parents.has(parent)
+      and parent != refused.kind
+      and not @has(parent)
+    :repeated_parent(refused, parent) =>
+      refused == declaration and is_before(refused.parents, parent, parent)
+    :clash(clash) =>
+      clash.refused == declaration and (clash.is_cycle_in([declaration]) or @has_conflict(clash))
+  }
 }
 
 // What C3 merges for a kind with these parents.
