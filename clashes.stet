@@ -124,11 +124,12 @@ fn Hierarchy.origins(self, id: Id, first: Id, second: Id) -> List<Link> {
   claim every link in result {
     kinds[id].order.has(link.source)
       and is_between_kinds(kinds, link)
-      and (is_stated(kinds, link) or is_chosen(kinds, link))
+      and (is_stated(kinds, link) or (is_chosen(kinds, link) and has_no_chain(kinds, link)))
   }
 
   order = @kinds.value_at(id).order
-  if shortest_path(@stated_links(order), first, second) is some(path) { return @join_runs(path) }
+  stated = @stated_links(order)
+  if shortest_path(stated, first, second) is some(path) { return @join_runs(path) }
 
   // The most general kind that has both can't have inherited their order.
   source = order.last_where(ancestor => {
@@ -137,6 +138,7 @@ fn Hierarchy.origins(self, id: Id, first: Id, second: Id) -> List<Link> {
   }) else panic("the kind's own order has both")
 
   proof most_general_chose(kinds, id, Link { source, first, second })
+  proof no_path_means_no_chain(kinds, id, stated, Link { source, first, second })
   [Link { source, first, second }]
 }
 
@@ -145,13 +147,18 @@ fn Hierarchy.origins(self, id: Id, first: Id, second: Id) -> List<Link> {
 fn Hierarchy.stated_links(self, ids: [Id]) -> List<Link> {
   proved require every id in ids { 0 <= id < @kinds.size }
   claim every link in result { ids.has(link.source) and is_stated(@kinds.values(), link) }
+  claim every id in ids { has_links_of(result, id, @kinds.values()[id].parents) }
 
   var links = List<Link>()
-  for source in ids {
+  for done, source in ids {
+    invariant every id in ids[..done] { has_links_of(links, id, @kinds.values()[id].parents) }
     invariant every link in links { ids.has(link.source) and is_stated(@kinds.values(), link) }
 
     parents = @kinds.value_at(source).parents
+    spec before = links
     for i, parent in parents {
+      invariant has_links_of(links, source, parents[..i])
+        and every link in before { links.has(link) }
       invariant every link in links { ids.has(link.source) and is_stated(@kinds.values(), link) }
 
       links.push(Link { source, first: source, second: parent })
@@ -170,11 +177,15 @@ fn shortest_path(links: [Link], start: Id, goal: Id) -> List<Link>? {
     is_path(path, start, goal) and every link in path { links.has(link) }
   }
 
+  claim if result is none { is_cut_off(links, start, goal) }
+
   onward = steps_toward(links, goal)
+  proof unreached_is_cut_off(links, onward, start, goal)
   var path = List<Link>(), at = start
   while at != goal {
     invariant if path.size == 0 { at == start } else { is_path(path, start, at) }
     invariant every link in path { links.has(link) }
+    invariant at == start or at == goal or onward.has(at)
 
     link = try onward.get(at)
     path.push(link)
@@ -187,17 +198,38 @@ fn shortest_path(links: [Link], start: Id, goal: Id) -> List<Link>? {
 // Returns the link to take from each kind that leads to the goal. The search goes backward from the
 // goal, so that a path can be read off forward.
 fn steps_toward(links: [Link], goal: Id) -> Map<Id, Link> {
-  claim every id, link in result { link.first == id and links.has(link) }
+  claim are_steps_toward(result, links, goal)
+  claim every link in links {
+    if is_reached(result, goal, link.second) { result.has(link.first) }
+  }
 
   links_into = links.group_by(link => link.second)
   var onward = Map<Id, Link>(), queue = Deque<Id>()
   queue.push_back(goal)
   while queue.pop_front() is some(id) {
-    invariant every from, link in onward { link.first == from and links.has(link) }
+    invariant are_steps_toward(onward, links, goal)
+    invariant every waiting in queue { is_reached(onward, goal, waiting) }
+    invariant every link in links {
+      if is_reached(onward, goal, link.second) {
+        onward.has(link.first) or queue.items().has(link.second)
+      }
+    }
 
     incoming = links_into.get(id) else continue
-    for link in incoming {
-      invariant every from, step in onward { step.first == from and links.has(step) }
+    prove every link in links {
+      if link.second == id { incoming.has(link) }
+    }
+
+    prove every link in incoming { link.second == id and links.has(link) }
+    for done, link in incoming {
+      invariant are_steps_toward(onward, links, goal) and is_reached(onward, goal, id)
+      invariant every waiting in queue { is_reached(onward, goal, waiting) }
+      invariant every seen in incoming[..done] { onward.has(seen.first) }
+      invariant every other in links {
+        if other.second != id and is_reached(onward, goal, other.second) {
+          onward.has(other.first) or queue.items().has(other.second)
+        }
+      }
 
       if onward.has(link.first) { continue }
       onward[link.first] = link
@@ -290,9 +322,27 @@ pub spec fn Hierarchy.bears_out(self, demand: Demand) -> Bool {
   }
 }
 
-// The kind's order has `first` before `second`, and it didn't inherit that.
+// The kind's order has `first` before `second`, though it didn't inherit that, and no chain of its
+// own and its ancestors' declarations asks for it.
 pub spec fn Hierarchy.chose(self, kind: Str, first: Text, second: Text) -> Bool {
-  is_before(@order_of(kind), first, second) and not any parent in @parents_of(kind) {
-    @order_of(parent).has(first) and @order_of(parent).has(second)
+  is_before(@order_of(kind), first, second)
+    and not (any parent in @parents_of(kind) {
+      @order_of(parent).has(first) and @order_of(parent).has(second)
+    })
+    and every chain: List<Text> {
+      not (chain.first() == first
+        and chain.last() == second
+        and @ask_for_chain(@order_of(kind), chain))
+    }
+}
+
+// Each name in the chain is put before the next by the declaration of one of these kinds.
+pub spec fn Hierarchy.ask_for_chain(self, kinds: [Text], chain: [Text]) -> Bool {
+  every i in 1..chain.size {
+    any kind in kinds { @asks_for(kind, chain[i - 1], chain[i]) }
   }
+}
+
+pub spec fn Hierarchy.asks_for(self, kind: Text, first: Text, second: Text) -> Bool {
+  (first == kind and @parents_of(kind).has(second)) or is_before(@parents_of(kind), first, second)
 }

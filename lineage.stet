@@ -3,7 +3,14 @@
 
 pub module
 
-part batches, clashes, handlers, proofs/batching, proofs/blaming, proofs/naming, proofs/ordering
+part batches
+part clashes
+part handlers
+part proofs/batching
+part proofs/blaming
+part proofs/chaining
+part proofs/naming
+part proofs/ordering
 
 import ./c3 {
   Link, could_come_next, has_no_repeats, is_before, is_c3_merge, is_first_choice, is_path, is_ring,

@@ -21,7 +21,7 @@ spec fn is_stated(kinds: [Kind], link: Link) -> Bool {
       or is_before(kinds[link.source].parents, link.first, link.second))
 }
 
-// Hierarchy.chose, in terms of ids.
+// The source's order has the link, and no parent's does.
 spec fn is_chosen(kinds: [Kind], link: Link) -> Bool {
   0 <= link.source < kinds.size
     and is_before(kinds[link.source].order, link.first, link.second)
@@ -67,7 +67,8 @@ proof fn naming_keeps_demand(hierarchy: Hierarchy, link: Link, demand: Demand) {
   spec names = hierarchy.kinds.keys()
   spec kinds = hierarchy.kinds.values()
 
-  require is_between_kinds(kinds, link), is_stated(kinds, link) or is_chosen(kinds, link)
+  require is_between_kinds(kinds, link),
+    is_stated(kinds, link) or (is_chosen(kinds, link) and has_no_chain(kinds, link))
   require demand.declaration.kind == names[link.source],
     hierarchy.has_declaration(demand.declaration)
   require demand.first == names[link.first], demand.second == names[link.second]
@@ -82,6 +83,7 @@ proof fn naming_keeps_demand(hierarchy: Hierarchy, link: Link, demand: Demand) {
   prove parents.has(demand.second) == kind.parents.has(link.second)
   if demand.reason() == :merged {
     prove not is_stated(kinds, link)
+    naming_makes_no_chain(hierarchy, link)
     prove is_before(hierarchy.order_of(names[link.source]), demand.first, demand.second)
     prove every p, parent in parents {
       not (hierarchy.order_of(parent).has(demand.first)

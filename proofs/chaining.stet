@@ -1,0 +1,151 @@
+// Shows that an order is only put down to C3 if no chain of declarations asks for it.
+//
+// The search finds all that leads to `second`. If `first` isn't among that, then nothing leads from
+// outside that set into it, so no chain can.
+
+part of lineage
+
+spec fn has_links_of(links: [Link], source: Id, parents: [Id]) -> Bool {
+  every i, parent in parents {
+    has_link(links, source, parent) and (i == 0 or has_link(links, parents[i - 1], parent))
+  }
+}
+
+spec fn has_link(links: [Link], first: Id, second: Id) -> Bool {
+  any link in links { link.first == first and link.second == second }
+}
+
+spec fn is_reached(onward: Map<Id, Link>, goal: Id, id: Id) -> Bool { id == goal or onward.has(id) }
+
+spec fn are_steps_toward(onward: Map<Id, Link>, links: [Link], goal: Id) -> Bool {
+  every id, link in onward {
+    link.first == id and links.has(link) and is_reached(onward, goal, link.second)
+  }
+}
+
+spec fn no_link_enters(inside: [Id], links: [Link]) -> Bool {
+  every link in links {
+    if inside.has(link.second) { inside.has(link.first) }
+  }
+}
+
+spec fn is_cut_off(links: [Link], start: Id, goal: Id) -> Bool {
+  any inside: List<Id> {
+    inside.has(goal) and not inside.has(start) and no_link_enters(inside, links)
+  }
+}
+
+spec fn no_demand_enters(inside: [Id], source: Id, parents: [Id]) -> Bool {
+  every j, parent in parents {
+    if inside.has(parent) {
+      inside.has(source) and every i in 0..j { inside.has(parents[i]) }
+    }
+  }
+}
+
+spec fn separates(inside: [Id], kinds: [Kind], link: Link) -> Bool {
+  0 <= link.source < kinds.size
+    and inside.has(link.second)
+    and not inside.has(link.first)
+    and every id in kinds[link.source].order {
+      0 <= id < kinds.size and no_demand_enters(inside, id, kinds[id].parents)
+    }
+}
+
+spec fn has_no_chain(kinds: [Kind], link: Link) -> Bool {
+  any inside: List<Id> { separates(inside, kinds, link) }
+}
+
+proof fn unreached_is_cut_off(links: [Link], onward: Map<Id, Link>, start: Id, goal: Id) {
+  require every link in links {
+    if is_reached(onward, goal, link.second) { onward.has(link.first) }
+  }
+
+  claim is_reached(onward, goal, start) or is_cut_off(links, start, goal)
+
+  inside = onward.keys() + [goal]
+  prove every id: Id { inside.has(id) == is_reached(onward, goal, id) }
+  prove no_link_enters(inside, links)
+}
+
+proof fn no_path_means_no_chain(kinds: [Kind], id: Id, links: [Link], link: Link) {
+  require all_are_in_order(kinds), 0 <= id < kinds.size, kinds[id].order.has(link.source)
+  require every source in kinds[id].order { has_links_of(links, source, kinds[source].parents) }
+  require is_cut_off(links, link.first, link.second)
+  claim has_no_chain(kinds, link)
+
+  prove is_in_order(kinds, id, kinds[id])
+  prove keeps(kinds[id].order, kinds[link.source].order)
+  prove every source in kinds[id].order, inside: List<Id> {
+    if no_link_enters(inside, links) { no_demand_enters(inside, source, kinds[source].parents) }
+  } by {
+    neighbors_are_enough(inside, links, source, kinds[source].parents)
+  }
+
+  prove every inside: List<Id> {
+    if inside.has(link.second) and not inside.has(link.first) and no_link_enters(inside, links) {
+      separates(inside, kinds, link)
+    }
+  }
+}
+
+proof fn neighbors_are_enough(inside: [Id], links: [Link], source: Id, parents: [Id]) {
+  require no_link_enters(inside, links), has_links_of(links, source, parents)
+  claim no_demand_enters(inside, source, parents)
+
+  if parents.size > 0 {
+    neighbors_are_enough(inside, links, source, parents[..parents.size - 1])
+  }
+}
+
+proof fn naming_makes_no_chain(hierarchy: Hierarchy, link: Link) {
+  spec names = hierarchy.kinds.keys()
+  spec kinds = hierarchy.kinds.values()
+
+  require is_between_kinds(kinds, link), has_no_chain(kinds, link)
+
+  claim every chain: List<Text> {
+    not (chain.first() == names[link.first]
+      and chain.last() == names[link.second]
+      and hierarchy.ask_for_chain(hierarchy.order_of(names[link.source]), chain))
+  }
+
+  prove every inside: List<Id>, chain: List<Text> {
+    if separates(inside, kinds, link)
+        and chain.last() == names[link.second]
+        and hierarchy.ask_for_chain(hierarchy.order_of(names[link.source]), chain) {
+      chain.first() != names[link.first]
+    }
+  } by {
+    chain_stays_inside(hierarchy, inside, link, chain, 0)
+  }
+}
+
+proof fn chain_stays_inside(
+  hierarchy: Hierarchy,
+  inside: [Id],
+  link: Link,
+  chain: [Text],
+  at: Int,
+) {
+  spec names = hierarchy.kinds.keys()
+  spec kinds = hierarchy.kinds.values()
+
+  require is_between_kinds(kinds, link), separates(inside, kinds, link)
+  require 0 <= at < chain.size, chain.last() == names[link.second]
+  require hierarchy.ask_for_chain(hierarchy.order_of(names[link.source]), chain)
+  decreases chain.size - at
+
+  claim hierarchy.kinds.position(chain[at]) is some(id) and inside.has(id)
+
+  if at == chain.size - 1 { return }
+  chain_stays_inside(hierarchy, inside, link, chain, at + 1)
+  name_leads_to_id(hierarchy, link.source)
+  prove every source in kinds[link.source].order {
+    if hierarchy.asks_for(names[source], chain[at], chain[at + 1]) {
+      hierarchy.kinds.position(chain[at]) is some(id) and inside.has(id)
+    }
+  } by {
+    name_leads_to_id(hierarchy, source)
+  }
+}
