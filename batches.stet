@@ -4,6 +4,12 @@ part of lineage
 
 // Builds a hierarchy from declarations in any order.
 pub fn Hierarchy.of(declarations: [Declaration]) -> Hierarchy fails Refusal {
+  spec empty = Hierarchy.new()
+
+  claim if succeeds {
+    empty.are_new(declarations) and result.is_union_of(empty, declarations)
+  }
+
   var kinds = Hierarchy.new()
   kinds.declare_all(declarations)
   kinds
@@ -12,6 +18,7 @@ pub fn Hierarchy.of(declarations: [Declaration]) -> Hierarchy fails Refusal {
 // Adds all of the kinds or, if one is refused, none of them. A parent can be a kind that's already
 // declared, or one that's anywhere in the batch.
 pub fn Hierarchy.declare_all(edit self, batch: [Declaration]) fails Refusal {
+  claim if succeeds { (old self).are_new(batch) and @is_union_of(old self, batch) }
   claim if fails { identical(self, old self) }
   claim every kind: Text {
     if (old self).has(kind) { @agrees_with(old self, kind) }
@@ -28,12 +35,21 @@ pub fn Hierarchy.declare_all(edit self, batch: [Declaration]) fails Refusal {
 // Stops at the first refusal, and keeps the kinds that were accepted before it.
 fn Hierarchy.declare_each(edit self, batch: [Declaration]) fails Refusal {
   claim @extends(old self)
+  claim if succeeds { (old self).are_new(batch) and @is_union_of(old self, batch) }
   claim every kind: Text {
     if (old self).has(kind) { @agrees_with(old self, kind) }
   }
 
-  for position in parents_first(batch, @index_batch(batch)) {
-    invariant @extends(old self)
+  sorted = parents_first(batch, @index_batch(batch))
+  for done, position in sorted {
+    invariant @extends(old self) and @lies_between(old self, batch)
+    invariant every kind: Text {
+      if (old self).has(kind) { @agrees_with(old self, kind) }
+    }
+
+    invariant every i, at in sorted {
+      if i < done { @has_declaration(batch[at]) } else { not @has(batch[at].kind) }
+    }
 
     @declare(batch[position].kind, batch[position].parents)
   }
@@ -41,11 +57,11 @@ fn Hierarchy.declare_each(edit self, batch: [Declaration]) fails Refusal {
 
 // Returns the position in the batch of each kind, all of which have to be new.
 fn Hierarchy.index_batch(self, batch: [Declaration]) -> Map<Text, Int> fails Refusal {
-  claim if succeeds { is_index(result, batch) }
+  claim if succeeds { is_index(result, batch) and @are_new(batch) }
 
   var positions = Map<Text, Int>()
   for position, declaration in batch {
-    invariant is_index(positions, batch[..position])
+    invariant is_index(positions, batch[..position]) and @are_new(batch[..position])
 
     @refuse_if_declared(declaration)
     if positions.put(declaration.kind, position) is some(earlier) {
@@ -78,15 +94,26 @@ type Visit { position: Int, parents_seen: Size = 0 }
 // so that a deep hierarchy can't overflow the real one.
 fn parents_first(batch: [Declaration], positions: Map<Text, Int>) -> List<Int> fails Refusal {
   proved require is_index(positions, batch)
+  claim if succeeds {
+    has_parents_first(batch, result) and every position in 0..batch.size { result.has(position) }
+  }
+
   claim if fails refusal { refusal is :clash(clash) and clash.is_cycle_in(batch) }
 
   var progress = List.filled(batch.size, Progress.unseen), sorted = List<Int>()
   for start in 0..batch.size {
+    invariant progress.size == batch.size and has_parents_first(batch, sorted)
+    invariant is_progress(progress, sorted, [])
+    invariant every position in 0..start { progress[position] == :placed }
+
     if progress[start] != :unseen { continue }
     progress[start] = :on_path
     var path: List<Visit> = [Visit { position: start }]
     while path.pop() is some(visit) {
-      invariant is_line_of_descent(batch, path)
+      invariant progress.size == batch.size and has_parents_first(batch, sorted)
+      invariant is_line_of_descent(batch, path) and is_progress(progress, sorted, path)
+      invariant every position in 0..=start { progress[position] != :unseen }
+      invariant every i in 0..path.size { has_seen_parents(batch, progress, path, i) }
 
       name = batch[visit.position].parents.get(visit.parents_seen) else {
         progress[visit.position] = :placed
@@ -111,4 +138,30 @@ fn parents_first(batch: [Declaration], positions: Map<Text, Int>) -> List<Int> f
   }
 
   sorted
+}
+
+// The claims about batches are written in terms of these definitions, which are never compiled.
+
+// None of the batch's names is declared, or is used twice.
+pub spec fn Hierarchy.are_new(self, batch: [Declaration]) -> Bool {
+  every i, declaration in batch {
+    not @has(declaration.kind) and every j in 0..i { batch[j].kind != declaration.kind }
+  }
+}
+
+// It has the declarations of `earlier` and those of the batch, and no others.
+pub spec fn Hierarchy.is_union_of(self, earlier: Hierarchy, batch: [Declaration]) -> Bool {
+  @lies_between(earlier, batch) and every declaration in batch { @has_declaration(declaration) }
+}
+
+// It has the declarations of `earlier`, and any others that it has are from the batch.
+pub spec fn Hierarchy.lies_between(self, earlier: Hierarchy, batch: [Declaration]) -> Bool {
+  every kind: Text {
+    if earlier.has(kind) {
+      @has(kind) and @parents_of(kind) == earlier.parents_of(kind)
+    } else {
+      not @has(kind)
+        or any declaration in batch { declaration.kind == kind and @has_declaration(declaration) }
+    }
+  }
 }

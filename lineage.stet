@@ -63,7 +63,11 @@ pub type Hierarchy { kinds: Map<Text, Kind> }
   claim all_are_in_order(@kinds.values())
   claim all_follow_c3(@kinds.values())
 
-pub fn Hierarchy.new() -> Hierarchy { Hierarchy { kinds: Map() } }
+pub fn Hierarchy.new() -> Hierarchy {
+  claim every kind: Text { not result.has(kind) }
+
+  Hierarchy { kinds: Map() }
+}
 
 // Adds a kind whose parents have already been declared. A refusal changes nothing.
 pub fn Hierarchy.declare(edit self, kind: Str, parents: [Text] = []) fails Refusal {

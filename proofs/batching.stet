@@ -14,3 +14,39 @@ spec fn is_line_of_descent(batch: [Declaration], path: [Visit]) -> Bool {
     batch[path[i - 1].position].parents.has(batch[path[i].position].kind)
   }
 }
+
+// `sorted` has some of the batch's positions once each, after those of their parents in the batch.
+spec fn has_parents_first(batch: [Declaration], sorted: [Int]) -> Bool {
+  has_no_repeats(sorted)
+    and (every position in sorted { 0 <= position < batch.size })
+    and every i, position in sorted, at, parent in batch {
+      if batch[position].parents.has(parent.kind) {
+        any j in 0..i { sorted[j] == at }
+      }
+    }
+}
+
+spec fn is_progress(progress: [Progress], sorted: [Int], path: [Visit]) -> Bool {
+  (every position, state in progress {
+    (state == :placed) == sorted.has(position)
+      and (state == :on_path) == any visit in path { visit.position == position }
+  }) and every i in 0..path.size, j in 0..i { path[i].position != path[j].position }
+}
+
+// Each parent that this visit has seen has been placed, or is the one that's being visited now.
+spec fn has_seen_parents(
+  batch: [Declaration],
+  progress: [Progress],
+  path: [Visit],
+  i: Int,
+) -> Bool {
+  require 0 <= i < path.size, 0 <= path[i].position < batch.size, progress.size == batch.size
+
+  parents = batch[path[i].position].parents
+  path[i].parents_seen <= parents.size
+    and every seen in 0..path[i].parents_seen, at, parent in batch {
+      if parents[seen] == parent.kind {
+        progress[at] == :placed or (i + 1 < path.size and path[i + 1].position == at)
+      }
+    }
+}
