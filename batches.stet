@@ -10,6 +10,9 @@ pub fn Hierarchy.of(declarations: [Declaration]) -> Hierarchy fails Refusal {
     empty.are_new(declarations) and result.is_union_of(empty, declarations)
   }
 
+  claim if fails refusal { empty.justifies_refusing(declarations, refusal) }
+  claim if fails { not empty.could_take(declarations) }
+
   var kinds = Hierarchy.new()
   kinds.declare_all(declarations)
   kinds
@@ -20,6 +23,8 @@ pub fn Hierarchy.of(declarations: [Declaration]) -> Hierarchy fails Refusal {
 pub fn Hierarchy.declare_all(edit self, batch: [Declaration]) fails Refusal {
   claim if succeeds { (old self).are_new(batch) and @is_union_of(old self, batch) }
   claim if fails { identical(self, old self) }
+  claim if fails refusal { (old self).justifies_refusing(batch, refusal) }
+  claim if fails { not (old self).could_take(batch) }
   claim every kind: Text {
     if (old self).has(kind) { @agrees_with(old self, kind) }
   }
@@ -27,6 +32,7 @@ pub fn Hierarchy.declare_all(edit self, batch: [Declaration]) fails Refusal {
   proof maps_go_by_entries()
   size_before = @kinds.size
   @declare_each(batch) catch refusal {
+    proof refused_batch_is_impossible(old self, batch, refusal)
     @truncate(size_before)
     fail refusal
   }
@@ -35,6 +41,7 @@ pub fn Hierarchy.declare_all(edit self, batch: [Declaration]) fails Refusal {
 // Stops at the first refusal, and keeps the kinds that were accepted before it.
 fn Hierarchy.declare_each(edit self, batch: [Declaration]) fails Refusal {
   claim @extends(old self)
+  claim if fails refusal { (old self).justifies_refusing(batch, refusal) }
   claim if succeeds { (old self).are_new(batch) and @is_union_of(old self, batch) }
   claim every kind: Text {
     if (old self).has(kind) { @agrees_with(old self, kind) }
@@ -51,13 +58,17 @@ fn Hierarchy.declare_each(edit self, batch: [Declaration]) fails Refusal {
       if i < done { @has_declaration(batch[at]) } else { not @has(batch[at].kind) }
     }
 
-    @declare(batch[position].kind, batch[position].parents)
+    @declare(batch[position].kind, batch[position].parents) catch refusal {
+      proof refusal_is_of_the_batch(old self, self, batch, batch[position], refusal)
+      fail refusal
+    }
   }
 }
 
 // Returns the position in the batch of each kind, all of which have to be new.
 fn Hierarchy.index_batch(self, batch: [Declaration]) -> Map<Text, Int> fails Refusal {
   claim if succeeds { is_index(result, batch) and @are_new(batch) }
+  claim if fails refusal { @justifies_refusing(batch, refusal) }
 
   var positions = Map<Text, Int>()
   for position, declaration in batch {
@@ -141,6 +152,31 @@ fn parents_first(batch: [Declaration], positions: Map<Text, Int>) -> List<Int> f
 }
 
 // The claims about batches are written in terms of these definitions, which are never compiled.
+
+// The batch's names are new, and there's some Hierarchy that has just these kinds and the batch's.
+pub spec fn Hierarchy.could_take(self, batch: [Declaration]) -> Bool {
+  @are_new(batch) and any whole: Hierarchy { whole.is_union_of(self, batch) }
+}
+
+// The refusal is of one of the batch's declarations, and what it says is true. A conflict may be
+// with kinds of the batch, so it's one that arises once some of those have been declared.
+pub spec fn Hierarchy.justifies_refusing(self, batch: [Declaration], refusal: Refusal) -> Bool {
+  match refusal {
+    :already_declared(existing, refused) => batch.has(refused)
+      and existing.kind == refused.kind
+      and (@has_declaration(existing) or is_before(batch, existing, refused))
+    :unknown_parent(refused, parent) => batch.has(refused)
+      and refused.parents.has(parent)
+      and not @has(parent)
+      and not batch.any(other => other.kind == parent)
+    :repeated_parent(refused, parent) =>
+      batch.has(refused) and is_before(refused.parents, parent, parent)
+    :clash(clash) => batch.has(clash.refused)
+      and (clash.is_cycle_in(batch) or any partial: Hierarchy {
+        partial.lies_between(self, batch) and partial.has_conflict(clash)
+      })
+  }
+}
 
 // None of the batch's names is declared, or is used twice.
 pub spec fn Hierarchy.are_new(self, batch: [Declaration]) -> Bool {

@@ -10,7 +10,7 @@ part proofs/batching
 part proofs/blaming
 part proofs/chaining
 part proofs/naming
-part proofs/ordering
+part proofs/ordering, proofs/refusing
 
 import ./c3 {
   Link, could_come_next, has_no_repeats, is_before, is_c3_merge, is_first_choice, is_path, is_ring,
@@ -148,6 +148,30 @@ pub fn Hierarchy.order(self, kind: Str) -> List<Text> fails UnknownKind {
   @names(found.order)
 }
 
+// A kind's order depends only on declarations, and not on when or how they were made.
+pub proof fn same_declarations_same_order(smaller: Hierarchy, larger: Hierarchy, kind: Str) {
+  require larger.includes(smaller), smaller.has(kind)
+  decreases smaller.kinds.position(kind) else 0
+  claim smaller.order_of(kind) == larger.order_of(kind)
+
+  parents = smaller.parents_of(kind)
+  prove every parent in parents { smaller.order_of(parent) == larger.order_of(parent) } by {
+    parent_is_older(smaller, kind, parent)
+    same_declarations_same_order(smaller, larger, parent)
+  }
+
+  prove smaller.lists_for(parents) == larger.lists_for(parents)
+  names_are_in_order(smaller, kind)
+  names_are_in_order(larger, kind)
+  names_follow_c3(smaller, kind)
+  names_follow_c3(larger, kind)
+  c3.only_one_merge(
+    smaller.lists_for(parents),
+    smaller.order_of(kind)[1..],
+    larger.order_of(kind)[1..],
+  )
+}
+
 // Returns every declaration that was accepted, with parents before their children.
 pub fn Hierarchy.declarations(self) -> List<Declaration> {
   List.filled_by(@kinds.size, id => @declaration_at(id))
@@ -228,6 +252,13 @@ pub spec fn Hierarchy.parents_of(self, kind: Str) -> [Text] {
 
 pub spec fn Hierarchy.has_declaration(self, declaration: Declaration) -> Bool {
   @has(declaration.kind) and @parents_of(declaration.kind) == declaration.parents
+}
+
+// It has all of the other's declarations.
+pub spec fn Hierarchy.includes(self, other: Hierarchy) -> Bool {
+  every kind: Text {
+    if other.has(kind) { @has(kind) and @parents_of(kind) == other.parents_of(kind) }
+  }
 }
 
 // The refusal is of this declaration, and what it says is true.

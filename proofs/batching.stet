@@ -50,3 +50,19 @@ spec fn has_seen_parents(
       }
     }
 }
+
+proof fn refusal_is_of_the_batch(
+  earlier: Hierarchy,
+  partial: Hierarchy,
+  batch: [Declaration],
+  refused: Declaration,
+  refusal: Refusal,
+) {
+  require partial.lies_between(earlier, batch), batch.has(refused), not partial.has(refused.kind)
+  require every parent in batch {
+    if refused.parents.has(parent.kind) { partial.has(parent.kind) }
+  }
+
+  require partial.justifies(refusal, refused)
+  claim earlier.justifies_refusing(batch, refusal)
+}

@@ -202,3 +202,13 @@ proof fn numbering_keeps_next(
   require 0 <= id < names.size, could_come_next(lists, named(names, placed), names[id])
   claim could_come_next(ids, placed, id)
 }
+
+proof fn parent_is_older(hierarchy: Hierarchy, kind: Str, parent: Text) {
+  require hierarchy.parents_of(kind).has(parent)
+  claim hierarchy.kinds.position(kind) is some(id)
+    and hierarchy.kinds.position(parent) is some(parent_id)
+    and parent_id < id
+
+  id = hierarchy.kinds.position(kind) else return
+  name_leads_to_id(hierarchy, id)
+}
