@@ -125,6 +125,7 @@ fn parents_first(batch: [Declaration], positions: Map<Text, Int>) -> List<Int> f
       invariant is_line_of_descent(batch, path) and is_progress(progress, sorted, path)
       invariant every position in 0..=start { progress[position] != :unseen }
       invariant every i in 0..path.size { has_seen_parents(batch, progress, path, i) }
+      decreases (progress.count(state => state == :unseen), path.size, parents_left(batch, path))
 
       name = batch[visit.position].parents.get(visit.parents_seen) else {
         progress[visit.position] = :placed

@@ -107,6 +107,7 @@ pub fn merge(lists: [List<Int>]) -> Outcome {
     }
 
     invariant every at, placed in merged { is_first_choice(lists, merged[..at], placed) }
+    decreases items_left(queues)
 
     proof first_free_head_is_first_choice(lists, queues, merged, item)
     spec queues_before = queues
@@ -117,6 +118,7 @@ pub fn merge(lists: [List<Int>]) -> Outcome {
     }
 
     remove_head(edit queues, edit in_tails, item)
+    proof advancing_leaves_fewer(queues_before, queues, item)
     prove every i in 0..queues.size { is_placed_up_to_head(merged, queues[i]) } by {
       placing_keeps_order(merged_before, item, queues_before[i], queues[i])
     }
@@ -210,9 +212,12 @@ fn find_ring(queues: [Queue], start: Int) -> List<Link> {
 
     invariant every i in 1..links.size { links[i].second == links[i - 1].first }
     invariant if links.last() is some(last) { queues[waiting].head() == last.first }
+    decreases queues.size - visited.size
 
+    proof pigeonhole_in_range(visited.keys(), source => source, 0, queues.size)
     if visited.position(waiting) is some(ring_start) { return links[ring_start..].reversed() }
     visited.add(waiting)
+    proof pigeonhole_in_range(visited.keys(), source => source, 0, queues.size)
     second = queues[waiting].head() else panic("a queue that waits has a head")
     waiting = holder_of[second]
     first = queues[waiting].head() else panic("a queue with a tail has a head")

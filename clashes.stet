@@ -186,6 +186,7 @@ fn shortest_path(links: [Link], start: Id, goal: Id) -> List<Link>? {
     invariant if path.size == 0 { at == start } else { is_path(path, start, at) }
     invariant every link in path { links.has(link) }
     invariant at == start or at == goal or onward.has(at)
+    decreases when_reached(onward, goal, at)
 
     link = try onward.get(at)
     path.push(link)
@@ -215,6 +216,9 @@ fn steps_toward(links: [Link], goal: Id) -> Map<Id, Link> {
       }
     }
 
+    decreases queue.size + count_unreached(onward, links)
+
+    spec work_left = queue.size + count_unreached(onward, links)
     incoming = links_into.get(id) else continue
     prove every link in links {
       if link.second == id { incoming.has(link) }
@@ -224,6 +228,7 @@ fn steps_toward(links: [Link], goal: Id) -> Map<Id, Link> {
     for done, link in incoming {
       invariant are_steps_toward(onward, links, goal) and is_reached(onward, goal, id)
       invariant every waiting in queue { is_reached(onward, goal, waiting) }
+      invariant queue.size + count_unreached(onward, links) <= work_left
       invariant every seen in incoming[..done] { onward.has(seen.first) }
       invariant every other in links {
         if other.second != id and is_reached(onward, goal, other.second) {

@@ -3,6 +3,8 @@
 
 pub module
 
+must terminate
+
 part batches
 part clashes
 part handlers

@@ -51,6 +51,12 @@ spec fn has_seen_parents(
     }
 }
 
+spec fn parents_left(batch: [Declaration], path: [Visit]) -> Int {
+  visit = path.last() else return 0
+  declaration = batch.get(visit.position) else return 0
+  declaration.parents.size - visit.parents_seen
+}
+
 proof fn refusal_is_of_the_batch(
   earlier: Hierarchy,
   partial: Hierarchy,

@@ -19,8 +19,22 @@ spec fn is_reached(onward: Map<Id, Link>, goal: Id, id: Id) -> Bool { id == goal
 
 spec fn are_steps_toward(onward: Map<Id, Link>, links: [Link], goal: Id) -> Bool {
   every id, link in onward {
-    link.first == id and links.has(link) and is_reached(onward, goal, link.second)
+    link.first == id
+      and links.has(link)
+      and is_reached(onward, goal, link.second)
+      and (link.second == goal
+        or id == goal
+        or when_reached(onward, goal, link.second) < when_reached(onward, goal, id))
   }
+}
+
+// Each step leads to a kind that the search reached earlier, which is why following them ends.
+spec fn when_reached(onward: Map<Id, Link>, goal: Id, id: Id) -> Int {
+  if id == goal { 0 } else { 1 + (onward.position(id) else onward.size) }
+}
+
+spec fn count_unreached(onward: Map<Id, Link>, links: [Link]) -> Int {
+  links.count(link => not onward.has(link.first))
 }
 
 spec fn no_link_enters(inside: [Id], links: [Link]) -> Bool {

@@ -59,6 +59,23 @@ spec fn is_placed_up_to_head(merged: [Int], queue: Queue) -> Bool {
     and never_reverses(merged, queue.items)
 }
 
+spec fn items_left(queues: [Queue]) -> Int {
+  claim result >= 0
+
+  queues.sum(queue => queue.items.size - queue.at)
+}
+
+proof fn advancing_leaves_fewer(before: [Queue], after: [Queue], item: Int) {
+  require after.size == before.size,
+    every i, queue in after { has_advanced(before[i], queue, item) }
+  claim items_left(after) <= items_left(before)
+  claim if any queue in before { queue.head() == item } { items_left(after) < items_left(before) }
+
+  if before.size > 0 {
+    advancing_leaves_fewer(before[..before.size - 1], after[..after.size - 1], item)
+  }
+}
+
 proof fn free_when_uncounted(queues: [Queue], item: Int) {
   about times_in_tails(queues, item)
   claim (times_in_tails(queues, item) == 0) == is_free(queues, item)
