@@ -1,5 +1,7 @@
 // The merge at the heart of C3 linearization. It works on numbers, and knows nothing about kinds.
 
+must not panic
+
 part proofs/merging
 
 // Says that the list or declaration numbered `source` puts `first` somewhere before `second`.
@@ -78,9 +80,16 @@ pub spec fn could_come_next<T: Exact + Equal>(lists: [List<T>], placed: [T], ite
   }
 }
 
+// No item is in the lists too often for an Int to count.
+pub spec fn can_be_counted(lists: [List<Int>]) -> Bool {
+  every item: Int { lists.sum(list => list.count_of(item)) <= Int.max_value() }
+}
+
 // Merges the lists into one that has each of their items once, and keeps the order of every list.
 // The next item is always the first head that isn't in any tail.
 pub fn merge(lists: [List<Int>]) -> Outcome {
+  proved require can_be_counted(lists)
+  claim terminates
   claim if result is :merged(order) { is_c3_merge(order, lists) }
 
   // It only gives up if there's no such order at all.
@@ -95,6 +104,10 @@ pub fn merge(lists: [List<Int>]) -> Outcome {
   }
 
   var queues = lists.map(items => Queue { items })
+  prove every item: Int { times_in_tails(queues, item) <= Int.max_value() } by {
+    tails_have_fewer(lists, queues, item)
+  }
+
   var in_tails = count_tails(queues), merged = List<Int>()
   while first_free_head(queues, in_tails) is some(item) {
     invariant queues.size == lists.size and every i, queue in queues { queue.items == lists[i] }
@@ -144,8 +157,18 @@ pub proof fn only_one_merge<T: Exact + Equal>(lists: [List<T>], a: [T], b: [T]) 
   if b.size < a.size { prove b.has(a[b.size]) }
 }
 
+pub proof fn lists_without_repeats_can_be_counted(lists: [List<Int>]) {
+  require lists.size <= Int.max_value(), every list in lists { has_no_repeats(list) }
+  claim can_be_counted(lists)
+
+  prove every item: Int { lists.sum(list => list.count_of(item)) <= lists.size } by {
+    prove every list in lists { list.count_of(item) <= 1 } by { counted_once(list, item) }
+  }
+}
+
 // Counts how often each item is in a tail, so that testing a head doesn't take a search.
 fn count_tails(queues: [Queue]) -> Map<Int, Int> {
+  proved require every item: Int { times_in_tails(queues, item) <= Int.max_value() }
   claim counts_tails(result, queues)
 
   var in_tails = Map<Int, Int>()
@@ -157,6 +180,7 @@ fn count_tails(queues: [Queue]) -> Map<Int, Int> {
           == times_in_tails(queues[..done], item) + tail[..i].count_of(item)
       }
 
+      proof part_has_fewer(queues, done, i)
       in_tails.get_or_insert(next, 0) += 1
     }
   }
@@ -189,7 +213,9 @@ fn remove_head(edit queues: [Queue], edit in_tails: Map<Int, Int>, item: Int) {
     invariant every i in done..queues.size { queues[i] == (old queues)[i] }
 
     if queue.head() != item { continue }
+    spec before = queues
     queue.at += 1
+    proof advancing_uncounts_head(before, done, queue)
     if queue.head() is some(next) { in_tails[next] -= 1 }
   }
 }

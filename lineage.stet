@@ -3,6 +3,7 @@
 
 pub module
 
+must not panic
 must terminate
 
 part batches
@@ -191,7 +192,10 @@ fn Hierarchy.refuse_if_declared(self, declaration: Declaration) fails Refusal {
 }
 
 fn Hierarchy.find_parents(self, declaration: Declaration) -> List<Id> fails Refusal {
-  claim if succeeds { result.size == declaration.parents.size }
+  claim if succeeds {
+    result.size == declaration.parents.size and has_no_repeats(result)
+  }
+
   claim if succeeds {
     every i, id in result { @kinds.position(declaration.parents[i]) == id }
   }
@@ -220,9 +224,11 @@ fn Hierarchy.find_parents(self, declaration: Declaration) -> List<Id> fails Refu
 fn Hierarchy.lists_to_merge(self, parents: [Id]) -> List<List<Id>> {
   proved require every parent in parents { 0 <= parent < @kinds.size }
   claim result == id_lists(@kinds.values(), parents)
+  claim if has_no_repeats(parents) { c3.can_be_counted(result) }
 
   var lists = parents.map(parent => copy @kinds.value_at(parent).order)
   lists.push(parents)
+  proof if has_no_repeats(parents) { c3.lists_without_repeats_can_be_counted(lists) }
   lists
 }
 
@@ -235,7 +241,8 @@ fn Hierarchy.declaration_at(self, id: Id) -> Declaration {
 }
 
 fn Hierarchy.names(self, ids: [Id]) -> List<Text> {
-  claim if ids.all(id => 0 <= id < @kinds.size) { result == named(@kinds.keys(), ids) }
+  proved require every id in ids { 0 <= id < @kinds.size }
+  claim result == named(@kinds.keys(), ids)
 
   ids.map(id => copy @kinds.key_at(id))
 }

@@ -37,37 +37,40 @@ spec fn count_unreached(onward: Map<Id, Link>, links: [Link]) -> Int {
   links.count(link => not onward.has(link.first))
 }
 
-spec fn no_link_enters(inside: [Id], links: [Link]) -> Bool {
+// Some kinds. Unlike a plain List, it has no limit on its size for a proof to meet.
+spec data Region { ids: List<Id> }
+
+spec fn no_link_enters(inside: Region, links: [Link]) -> Bool {
   every link in links {
-    if inside.has(link.second) { inside.has(link.first) }
+    if inside.ids.has(link.second) { inside.ids.has(link.first) }
   }
 }
 
 spec fn is_cut_off(links: [Link], start: Id, goal: Id) -> Bool {
-  any inside: List<Id> {
-    inside.has(goal) and not inside.has(start) and no_link_enters(inside, links)
+  any inside: Region {
+    inside.ids.has(goal) and not inside.ids.has(start) and no_link_enters(inside, links)
   }
 }
 
-spec fn no_demand_enters(inside: [Id], source: Id, parents: [Id]) -> Bool {
+spec fn no_demand_enters(inside: Region, source: Id, parents: [Id]) -> Bool {
   every j, parent in parents {
-    if inside.has(parent) {
-      inside.has(source) and every i in 0..j { inside.has(parents[i]) }
+    if inside.ids.has(parent) {
+      inside.ids.has(source) and every i in 0..j { inside.ids.has(parents[i]) }
     }
   }
 }
 
-spec fn separates(inside: [Id], kinds: [Kind], link: Link) -> Bool {
+spec fn separates(inside: Region, kinds: [Kind], link: Link) -> Bool {
   0 <= link.source < kinds.size
-    and inside.has(link.second)
-    and not inside.has(link.first)
+    and inside.ids.has(link.second)
+    and not inside.ids.has(link.first)
     and every id in kinds[link.source].order {
       0 <= id < kinds.size and no_demand_enters(inside, id, kinds[id].parents)
     }
 }
 
 spec fn has_no_chain(kinds: [Kind], link: Link) -> Bool {
-  any inside: List<Id> { separates(inside, kinds, link) }
+  any inside: Region { separates(inside, kinds, link) }
 }
 
 proof fn unreached_is_cut_off(links: [Link], onward: Map<Id, Link>, start: Id, goal: Id) {
@@ -77,9 +80,14 @@ proof fn unreached_is_cut_off(links: [Link], onward: Map<Id, Link>, start: Id, g
 
   claim is_reached(onward, goal, start) or is_cut_off(links, start, goal)
 
-  inside = onward.keys() + [goal]
-  prove every id: Id { inside.has(id) == is_reached(onward, goal, id) }
-  prove no_link_enters(inside, links)
+  inside = Region { ids: onward.keys() + [goal] }
+  prove every id: Id { inside.ids.has(id) == is_reached(onward, goal, id) }
+  if not is_reached(onward, goal, start) { region_cuts_off(inside, links, start, goal) }
+}
+
+proof fn region_cuts_off(inside: Region, links: [Link], start: Id, goal: Id) {
+  require inside.ids.has(goal), not inside.ids.has(start), no_link_enters(inside, links)
+  claim is_cut_off(links, start, goal)
 }
 
 proof fn no_path_means_no_chain(kinds: [Kind], id: Id, links: [Link], link: Link) {
@@ -90,20 +98,22 @@ proof fn no_path_means_no_chain(kinds: [Kind], id: Id, links: [Link], link: Link
 
   prove is_in_order(kinds, id, kinds[id])
   prove keeps(kinds[id].order, kinds[link.source].order)
-  prove every source in kinds[id].order, inside: List<Id> {
+  prove every source in kinds[id].order, inside: Region {
     if no_link_enters(inside, links) { no_demand_enters(inside, source, kinds[source].parents) }
   } by {
     neighbors_are_enough(inside, links, source, kinds[source].parents)
   }
 
-  prove every inside: List<Id> {
-    if inside.has(link.second) and not inside.has(link.first) and no_link_enters(inside, links) {
+  prove every inside: Region {
+    if inside.ids.has(link.second)
+        and not inside.ids.has(link.first)
+        and no_link_enters(inside, links) {
       separates(inside, kinds, link)
     }
   }
 }
 
-proof fn neighbors_are_enough(inside: [Id], links: [Link], source: Id, parents: [Id]) {
+proof fn neighbors_are_enough(inside: Region, links: [Link], source: Id, parents: [Id]) {
   require no_link_enters(inside, links), has_links_of(links, source, parents)
   claim no_demand_enters(inside, source, parents)
 
@@ -124,7 +134,7 @@ proof fn naming_makes_no_chain(hierarchy: Hierarchy, link: Link) {
       and hierarchy.ask_for_chain(hierarchy.order_of(names[link.source]), chain))
   }
 
-  prove every inside: List<Id>, chain: List<Text> {
+  prove every inside: Region, chain: List<Text> {
     if separates(inside, kinds, link)
         and chain.last() == names[link.second]
         and hierarchy.ask_for_chain(hierarchy.order_of(names[link.source]), chain) {
@@ -137,7 +147,7 @@ proof fn naming_makes_no_chain(hierarchy: Hierarchy, link: Link) {
 
 proof fn chain_stays_inside(
   hierarchy: Hierarchy,
-  inside: [Id],
+  inside: Region,
   link: Link,
   chain: [Text],
   at: Int,
@@ -150,14 +160,14 @@ proof fn chain_stays_inside(
   require hierarchy.ask_for_chain(hierarchy.order_of(names[link.source]), chain)
   decreases chain.size - at
 
-  claim hierarchy.kinds.position(chain[at]) is some(id) and inside.has(id)
+  claim hierarchy.kinds.position(chain[at]) is some(id) and inside.ids.has(id)
 
   if at == chain.size - 1 { return }
   chain_stays_inside(hierarchy, inside, link, chain, at + 1)
   name_leads_to_id(hierarchy, link.source)
   prove every source in kinds[link.source].order {
     if hierarchy.asks_for(names[source], chain[at], chain[at + 1]) {
-      hierarchy.kinds.position(chain[at]) is some(id) and inside.has(id)
+      hierarchy.kinds.position(chain[at]) is some(id) and inside.ids.has(id)
     }
   } by {
     name_leads_to_id(hierarchy, source)

@@ -76,6 +76,46 @@ proof fn advancing_leaves_fewer(before: [Queue], after: [Queue], item: Int) {
   }
 }
 
+proof fn counted_once(list: [Int], item: Int) {
+  require has_no_repeats(list)
+  claim list.count_of(item) <= 1
+
+  if list.size > 0 { counted_once(list[..list.size - 1], item) }
+}
+
+proof fn tails_have_fewer(lists: [List<Int>], queues: [Queue], item: Int) {
+  require queues.size == lists.size, every i, queue in queues { queue.items == lists[i] }
+  claim times_in_tails(queues, item) <= lists.sum(list => list.count_of(item))
+
+  if queues.size > 0 {
+    tails_have_fewer(lists[..lists.size - 1], queues[..queues.size - 1], item)
+  }
+}
+
+proof fn part_has_fewer(queues: [Queue], done: Int, at: Int) {
+  require 0 <= done < queues.size
+
+  spec tail = queues[done].tail()
+
+  require 0 <= at < tail.size
+
+  claim times_in_tails(queues[..done], tail[at]) + tail[..at].count_of(tail[at])
+    < times_in_tails(queues, tail[at])
+}
+
+proof fn advancing_uncounts_head(queues: [Queue], at: Int, advanced: Queue) {
+  require 0 <= at < queues.size,
+    advanced.items == queues[at].items,
+    advanced.at == queues[at].at + 1
+  claim every item: Int {
+    times_in_tails(queues.with_item_at(at, advanced), item)
+      == times_in_tails(queues, item) - if advanced.head() == item { 1 } else { 0 }
+  }
+
+  prove queues[at].tail()
+    == if advanced.head() is some(head) { [head] + advanced.tail() } else { [] }
+}
+
 proof fn free_when_uncounted(queues: [Queue], item: Int) {
   about times_in_tails(queues, item)
   claim (times_in_tails(queues, item) == 0) == is_free(queues, item)
