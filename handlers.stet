@@ -80,8 +80,7 @@ pub fn Handlers.added_to(self, kind: Str, role: Role) -> List<Step<Handler>> {
 }
 
 fn Handlers.along(self, order: [Text], role: Role) -> List<Step<Handler>> {
-  proved require has_no_repeats(order)
-  claim @is_lined_up(result, order, role)
+  claim if has_no_repeats(order) { @is_lined_up(result, order, role) }
 
   order.flat_map(kind => @added_to(kind, role))
 }
