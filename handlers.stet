@@ -26,7 +26,11 @@ type Registration<Handler: Owned + Copy> { role: Role, handler: Handler }
 // operations can share a Hierarchy, and it can go on growing.
 pub type Handlers<Handler: Owned + Copy> { by_kind: Map<Text, List<Registration<Handler>>> }
 
-pub fn Handlers.new() -> Handlers<Handler> { Handlers { by_kind: Map() } }
+pub fn Handlers.new() -> Handlers<Handler> {
+  claim every kind: Text, role: Role { result.added_to(kind, role).is_empty() }
+
+  Handlers { by_kind: Map() }
+}
 
 // Adds a handler to a kind. If the kind has others in that role, they stay, and count as more
 // specific. The kind has to be declared, since a handler on a misspelled one would never run.

@@ -13,7 +13,8 @@ part proofs/batching
 part proofs/blaming
 part proofs/chaining
 part proofs/naming
-part proofs/ordering, proofs/refusing
+part proofs/ordering
+part proofs/refusing
 
 import ./c3 {
   Link, could_come_next, has_no_repeats, is_before, is_c3_merge, is_first_choice, is_path, is_ring,
@@ -177,6 +178,17 @@ pub proof fn same_declarations_same_order(smaller: Hierarchy, larger: Hierarchy,
 
 // Returns every declaration that was accepted, with parents before their children.
 pub fn Hierarchy.declarations(self) -> List<Declaration> {
+  claim every kind: Text {
+    @has(kind) == any declaration in result { declaration.kind == kind }
+  }
+
+  claim has_no_repeats(result) and every declaration in result { @has_declaration(declaration) }
+  claim every i, child in result, j, parent in result {
+    if child.parents.has(parent.kind) { j < i }
+  } by {
+    parent_is_older(self, child.kind, parent.kind)
+  }
+
   List.filled_by(@kinds.size, id => @declaration_at(id))
 }
 
