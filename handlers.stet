@@ -86,7 +86,18 @@ pub fn Handlers.added_to(self, kind: Str, role: Role) -> List<Step<Handler>> {
 fn Handlers.along(self, order: [Text], role: Role) -> List<Step<Handler>> {
   claim if has_no_repeats(order) { @is_lined_up(result, order, role) }
 
-  order.flat_map(kind => @added_to(kind, role))
+  var steps = List<Step<Handler>>()
+  for done, kind in order {
+    invariant if has_no_repeats(order) { @is_lined_up(steps, order[..done], role) }
+
+    added = @added_to(kind, role)
+
+    // Without this, the proof takes a long search, which fails for some types of handler.
+    proof if has_no_repeats(order) { @lines_up_one_more(steps, order[..=done], role, added) }
+    steps.append(added)
+  }
+
+  steps
 }
 
 // Each kind in the order has just the handlers that were added to it, no other kind has any, and a

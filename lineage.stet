@@ -14,6 +14,7 @@ part proofs/blaming
 part proofs/chaining
 part proofs/naming
 part proofs/ordering
+part proofs/planning
 part proofs/refusing
 
 import ./c3 {
