@@ -113,7 +113,7 @@ fn parents_first(batch: [Declaration], positions: Map<Text, Int>) -> List<Int> f
 
   var progress = List.filled(batch.size, Progress.unseen), sorted = List<Int>()
   for start in 0..batch.size {
-    invariant progress.size == batch.size and has_parents_first(batch, sorted)
+    // Between searches, nothing is on a path, and each earlier start has been placed.
     invariant is_progress(progress, sorted, [])
     invariant every position in 0..start { progress[position] == :placed }
 
@@ -121,6 +121,7 @@ fn parents_first(batch: [Declaration], positions: Map<Text, Int>) -> List<Int> f
     progress[start] = :on_path
     var path: List<Visit> = [Visit { position: start }]
     while path.pop() is some(visit) {
+      // A kind is only placed once all of its parents have been.
       invariant progress.size == batch.size and has_parents_first(batch, sorted)
       invariant is_line_of_descent(batch, path) and is_progress(progress, sorted, path)
       invariant every position in 0..=start { progress[position] != :unseen }

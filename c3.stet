@@ -153,8 +153,6 @@ pub proof fn only_one_merge<T: Exact + Equal>(lists: [List<T>], a: [T], b: [T]) 
   claim a == b
 
   merges_start_alike(lists, a, b, min(a.size, b.size))
-  if a.size < b.size { prove a.has(b[a.size]) }
-  if b.size < a.size { prove b.has(a[b.size]) }
 }
 
 pub proof fn lists_without_repeats_can_be_counted(lists: [List<Int>]) {
@@ -162,7 +160,7 @@ pub proof fn lists_without_repeats_can_be_counted(lists: [List<Int>]) {
   claim can_be_counted(lists)
 
   prove every item: Int { lists.sum(list => list.count_of(item)) <= lists.size } by {
-    prove every list in lists { list.count_of(item) <= 1 } by { counted_once(list, item) }
+    prove every list in lists { list.count_of(item) <= 1 }
   }
 }
 
@@ -193,6 +191,7 @@ fn first_free_head(queues: [Queue], in_tails: Map<Int, Int>) -> Int? {
   claim if result is some(item) { is_first_free_head(queues, item) } else { is_stuck(queues) }
 
   for done, queue in queues {
+    // No earlier queue could have gone next, which is what makes the choice C3's.
     invariant every i in 0..done { is_blocked(queues, queues[i]) }
 
     if queue.head() is some(head) and (in_tails.get(head) else 0) == 0 { return head }
@@ -209,8 +208,6 @@ fn remove_head(edit queues: [Queue], edit in_tails: Map<Int, Int>, item: Int) {
 
   for done, edit queue in queues {
     invariant counts_tails(in_tails, queues)
-    invariant every i in 0..done { has_advanced((old queues)[i], queues[i], item) }
-    invariant every i in done..queues.size { queues[i] == (old queues)[i] }
 
     if queue.head() != item { continue }
     spec before = queues
@@ -240,10 +237,10 @@ fn find_ring(queues: [Queue], start: Int) -> List<Link> {
     invariant if links.last() is some(last) { queues[waiting].head() == last.first }
     decreases queues.size - visited.size
 
+    // No queue is visited twice.
     proof pigeonhole_in_range(visited.keys(), source => source, 0, queues.size)
     if visited.position(waiting) is some(ring_start) { return links[ring_start..].reversed() }
     visited.add(waiting)
-    proof pigeonhole_in_range(visited.keys(), source => source, 0, queues.size)
     second = queues[waiting].head() else panic("a queue that waits has a head")
     waiting = holder_of[second]
     first = queues[waiting].head() else panic("a queue with a tail has a head")
@@ -258,17 +255,7 @@ fn find_holders(queues: [Queue]) -> Map<Int, Int> {
 
   var holder_of = Map<Int, Int>()
   for source, queue in reverse queues {
-    invariant are_holders(holder_of, queues)
-    invariant every later in source..queues.size, item in queues[later].tail() {
-      holder_of.has(item)
-    }
-
     for done, item in queue.tail() {
-      invariant are_holders(holder_of, queues)
-      invariant every later in source + 1..queues.size, held in queues[later].tail() {
-        holder_of.has(held)
-      }
-
       invariant every held in queue.tail()[..done] { holder_of.has(held) }
 
       holder_of[item] = source

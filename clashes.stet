@@ -76,7 +76,6 @@ fn Hierarchy.explain(self, refused: Declaration, parents: [Id], ring: [Link]) ->
   spec names = @kinds.keys()
   var demands = List<Demand>()
   for done, link in ring {
-    invariant every demand in demands { @is_bound_by(refused, demand) }
     invariant if done == 0 {
       demands.size == 0
     } else {
@@ -159,7 +158,6 @@ fn Hierarchy.stated_links(self, ids: [Id]) -> List<Link> {
     for i, parent in parents {
       invariant has_links_of(links, source, parents[..i])
         and every link in before { links.has(link) }
-      invariant every link in links { ids.has(link.source) and is_stated(@kinds.values(), link) }
 
       links.push(Link { source, first: source, second: parent })
       if i > 0 {
@@ -184,7 +182,6 @@ fn shortest_path(links: [Link], start: Id, goal: Id) -> List<Link>? {
   var path = List<Link>(), at = start
   while at != goal {
     invariant if path.size == 0 { at == start } else { is_path(path, start, at) }
-    invariant every link in path { links.has(link) }
     invariant at == start or at == goal or onward.has(at)
     decreases when_reached(onward, goal, at)
 
@@ -262,10 +259,6 @@ fn Hierarchy.join_runs(self, path: [Link]) -> List<Link> {
       joined.size == 0
     } else {
       is_path(joined, path[0].first, path[done - 1].second)
-    }
-
-    invariant every run in joined {
-      is_stated(kinds, run) and path.any(part => part.source == run.source)
     }
 
     if edit joined.last() is some(run) and run.source == link.source {

@@ -88,6 +88,7 @@ fn Handlers.along(self, order: [Text], role: Role) -> List<Step<Handler>> {
 
   var steps = List<Step<Handler>>()
   for done, kind in order {
+    // The steps so far are those of the kinds so far.
     invariant if has_no_repeats(order) { @is_lined_up(steps, order[..done], role) }
 
     added = @added_to(kind, role)

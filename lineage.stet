@@ -160,14 +160,15 @@ pub proof fn same_declarations_same_order(smaller: Hierarchy, larger: Hierarchy,
   claim smaller.order_of(kind) == larger.order_of(kind)
 
   parents = smaller.parents_of(kind)
+
+  // The parents are older, so by induction their orders are the same.
   prove every parent in parents { smaller.order_of(parent) == larger.order_of(parent) } by {
     parent_is_older(smaller, kind, parent)
     same_declarations_same_order(smaller, larger, parent)
   }
 
+  // So both orders are C3's merge of the same lists, and there's only one of those.
   prove smaller.lists_for(parents) == larger.lists_for(parents)
-  names_are_in_order(smaller, kind)
-  names_are_in_order(larger, kind)
   names_follow_c3(smaller, kind)
   names_follow_c3(larger, kind)
   c3.only_one_merge(
@@ -249,7 +250,6 @@ fn Hierarchy.declaration_at(self, id: Id) -> Declaration {
   proved require 0 <= id < @kinds.size
   claim result.kind == @kinds.key_at(id) and @has_declaration(result)
 
-  proof name_leads_to_id(self, id)
   Declaration { kind: @kinds.key_at(id), parents: @names(@kinds.value_at(id).parents) }
 }
 

@@ -36,9 +36,6 @@ proof fn stated_links_join(kinds: [Kind], a: Link, b: Link) {
   require all_are_in_order(kinds), is_stated(kinds, a), is_stated(kinds, b)
   require a.source == b.source, a.second == b.first
   claim is_stated(kinds, Link { ..a, second: b.second })
-
-  prove is_in_order(kinds, a.source, kinds[a.source])
-  prove has_no_repeats(kinds[a.source].parents)
 }
 
 proof fn most_general_chose(kinds: [Kind], id: Id, link: Link) {
@@ -54,13 +51,7 @@ proof fn most_general_chose(kinds: [Kind], id: Id, link: Link) {
 
   claim is_chosen(kinds, link)
 
-  prove is_in_order(kinds, id, kinds[id]) and is_in_order(kinds, link.source, kinds[link.source])
   prove keeps(order, kinds[link.source].order)
-  prove every parent in kinds[link.source].parents {
-    is_before(kinds[link.source].order, link.source, parent)
-  }
-
-  prove every parent in kinds[link.source].parents { is_before(order, link.source, parent) }
 }
 
 proof fn naming_keeps_demand(hierarchy: Hierarchy, link: Link, demand: Demand) {

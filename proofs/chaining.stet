@@ -97,19 +97,10 @@ proof fn no_path_means_no_chain(kinds: [Kind], id: Id, links: [Link], link: Link
   claim has_no_chain(kinds, link)
 
   prove is_in_order(kinds, id, kinds[id])
-  prove keeps(kinds[id].order, kinds[link.source].order)
   prove every source in kinds[id].order, inside: Region {
     if no_link_enters(inside, links) { no_demand_enters(inside, source, kinds[source].parents) }
   } by {
     neighbors_are_enough(inside, links, source, kinds[source].parents)
-  }
-
-  prove every inside: Region {
-    if inside.ids.has(link.second)
-        and not inside.ids.has(link.first)
-        and no_link_enters(inside, links) {
-      separates(inside, kinds, link)
-    }
   }
 }
 

@@ -76,13 +76,6 @@ proof fn advancing_leaves_fewer(before: [Queue], after: [Queue], item: Int) {
   }
 }
 
-proof fn counted_once(list: [Int], item: Int) {
-  require has_no_repeats(list)
-  claim list.count_of(item) <= 1
-
-  if list.size > 0 { counted_once(list[..list.size - 1], item) }
-}
-
 proof fn tails_have_fewer(lists: [List<Int>], queues: [Queue], item: Int) {
   require queues.size == lists.size, every i, queue in queues { queue.items == lists[i] }
   claim times_in_tails(queues, item) <= lists.sum(list => list.count_of(item))
@@ -138,12 +131,6 @@ proof fn first_free_head_is_first_choice(
   require every queue in queues { is_placed_up_to_head(merged, queue) }
   require is_first_free_head(queues, item)
   claim is_first_choice(lists, merged, item)
-
-  prove every i, list in lists, other in list {
-    if could_come_next(lists, merged, other) {
-      queues[i].head() == other and is_free(queues, other)
-    }
-  }
 }
 
 // Whichever head an order put first, it would be ahead of the head that it waits for.
@@ -170,15 +157,8 @@ proof fn merges_start_alike<T: Exact + Equal>(lists: [List<T>], a: [T], b: [T], 
 
   if count > 0 {
     merges_start_alike(lists, a, b, count - 1)
-    next_could_come_next(lists, a, count - 1)
-    next_could_come_next(lists, b, count - 1)
     only_one_first_choice(lists, a[..count - 1], a[count - 1], b[count - 1], lists.size)
   }
-}
-
-proof fn next_could_come_next<T: Exact + Equal>(lists: [List<T>], order: [T], at: Int) {
-  require has_no_repeats(order), every list in lists { keeps(order, list) }, 0 <= at < order.size
-  claim could_come_next(lists, order[..at], order[at])
 }
 
 // The first list that has either item has both, and then neither can be behind the other.

@@ -126,17 +126,7 @@ proof fn names_follow_c3(hierarchy: Hierarchy, kind: Str) {
   id = hierarchy.kinds.position(kind) else return
   found = kinds[id]
   ids = id_lists(kinds, found.parents)
-  name_leads_to_id(hierarchy, id)
-  prove follows_c3(kinds, found)
-  prove order == named(names, found.order)
-  prove order[1..] == named(names, found.order[1..])
-  prove every p, parent in found.parents {
-    lists[p] == named(names, ids[p]) and are_ids(names, ids[p])
-  } by {
-    name_leads_to_id(hierarchy, parent)
-  }
 
-  prove are_named(names, ids, lists)
   naming_keeps_merge(names, found.order[1..], ids, lists)
 }
 
@@ -152,14 +142,6 @@ proof fn naming_keeps_merge(names: [Text], order: [Id], ids: [List<Id>], lists: 
   claim is_c3_merge(renamed, lists)
 
   prove are_ids(names, order)
-  prove has_no_repeats(renamed)
-  prove every i, list in lists { keeps(renamed, list) } by {
-    naming_keeps_order(names, order, ids[i])
-  }
-
-  prove every item in renamed {
-    any list in lists { list.has(item) }
-  }
 
   prove every at, item in renamed { is_first_choice(lists, renamed[..at], item) } by {
     prove renamed[..at] == named(names, order[..at])
@@ -185,10 +167,6 @@ proof fn naming_keeps_choice(
   } by {
     numbering_keeps_next(names, placed, ids[i][at], ids, lists)
   }
-
-  prove every j, list in ids {
-    if list.has(id) { lists[j].has(names[id]) }
-  }
 }
 
 proof fn numbering_keeps_next(
@@ -208,7 +186,4 @@ proof fn parent_is_older(hierarchy: Hierarchy, kind: Str, parent: Text) {
   claim hierarchy.kinds.position(kind) is some(id)
     and hierarchy.kinds.position(parent) is some(parent_id)
     and parent_id < id
-
-  id = hierarchy.kinds.position(kind) else return
-  name_leads_to_id(hierarchy, id)
 }

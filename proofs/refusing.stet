@@ -32,7 +32,6 @@ proof fn no_union_when_refused(
     prove every partial: Hierarchy {
       if partial.lies_between(earlier, batch) { not partial.has_conflict(clash) }
     } by {
-      prove whole.includes(partial)
       conflict_is_final(partial, clash, whole)
     }
   }
@@ -79,7 +78,6 @@ proof fn order_meets_demand(
   claim is_before(order, demand.first, demand.second)
 
   maker = demand.declaration
-  prove whole.has_declaration(maker) and partial.bears_out(demand)
   names_are_in_order(whole, refused.kind)
   prove every parent in refused.parents {
     if partial.order_of(parent).has(maker.kind) { order.has(maker.kind) }
@@ -87,7 +85,6 @@ proof fn order_meets_demand(
     same_declarations_same_order(partial, whole, parent)
   }
 
-  prove order.has(maker.kind)
   maker_meets_demand(partial, whole, demand)
   prove keeps(order, whole.order_of(maker.kind))
 }
@@ -101,7 +98,6 @@ proof fn maker_meets_demand(partial: Hierarchy, whole: Hierarchy, demand: Demand
   claim is_before(whole.order_of(kind), demand.first, demand.second)
 
   if demand.reason() == :merged { same_declarations_same_order(partial, whole, kind) }
-  if demand.reason() == :parent { child_leads_its_parent(whole, kind, demand.second) }
   if demand.reason() == :listed { names_are_in_order(whole, kind) }
 }
 
