@@ -62,6 +62,12 @@ test "an order that only C3 chose is traced to the kind where it chose" {
     == ["X(P, Q) merges its ancestors with A before B", "Y(B, A) lists B before A"]
 }
 
+test "an order that rests partly on a choice of C3's is put down to the kind that first has both" {
+  // P chose A before M, and Q lists M before B.
+  expect demands_of("A; B; M; A2 A; M2 M; P A2 M2; Q M B; X P Q; Y B A; Z X Y")
+    == ["X(P, Q) merges its ancestors with A before B", "Y(B, A) lists B before A"]
+}
+
 test "every clash is a ring of demands that its declarations really make" (seed: u64) {
   var rng = random.new(seed), kinds = Hierarchy.new(), accepted = Map<Text, List<Text>>()
   for number in 0..16 {
