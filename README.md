@@ -80,24 +80,66 @@ If a kind has several handlers in one role, the one that was added first counts 
 
 ## What's proved
 
+Orders:
 - A kind's order starts with the kind, and has each of its ancestors once and nothing else.
 - It keeps the order of the kind's list of parents, and every ancestor's own order. So no kind in it
   comes after one of its own parents.
-- `declare` only refuses a new kind with declared parents if no order could do that.
-- A refused declaration or batch changes nothing, and an accepted one changes no earlier kind's order.
-- Each list of a plan has exactly the handlers that were added in its role to the kind and its
-  ancestors, each as often as it was added, in the order given above. This is proved for handlers
-  that are Ints. The code never looks inside a handler.
+- Where that leaves a choice, it's C3's: of the kinds that could come next, it takes the one from
+  the earliest parent's order. Only one order does that, so it depends on the declarations alone,
+  and not on when or in which batches they were made.
 
-The proofs are about calls that return, or fail with one of the errors above.
+Declaring:
+- An accepted declaration or batch adds all of its kinds, with their parents, and no others. It
+  changes no earlier kind's order. A refused one changes nothing.
+- `declare` only refuses a new kind with declared parents if no order could keep both the list of
+  parents and each parent's own order.
+- `declare_all` and `Hierarchy.of` only refuse a batch if one of its names is taken or used twice,
+  or if no hierarchy at all has just the earlier kinds and the batch's.
+- `declarations()` has each accepted declaration once, with parents before their children.
+
+Refusals:
+- A refusal is of a declaration that was passed in, and what it says is true: the name is taken, or
+  the parent is missing or listed twice, or there's a clash.
+- A clash's demands form a ring. Either it's a cycle of parents through the refused kind, or each
+  demand comes from the refused declaration or that of one of its ancestors.
+- Each demand is really made by its declaration, for the reason that it gives. It's only `:merged`
+  if that kind's order has it, no parent's does, and no chain of its own and its ancestors'
+  declarations asks for it.
+- A clash's `declarations()` are the refused one and then each other that makes a demand, once.
+
+Plans:
+- Each list of a plan has exactly the handlers that were added in its role to the kind and its
+  ancestors, each as often as it was added, in the order given above.
+- `order`, `add` and `plan` fail just when the kind isn't declared.
+
+Every call ends, and none panics.
+
+### Where the proofs stop
+
+- They don't cover running out of memory, or how long a call takes.
+- Those about handlers are for Ints and for the demo's handlers. The code never looks inside a
+  handler.
+- Those about `declare_all` and `Hierarchy.of` use Stet's model of Maps. So after a refused batch,
+  the hash table that no code can see may differ.
+- They don't say that a clash is the smallest, and a `:merged` demand isn't traced any further.
+
+The package says `must not panic`, so `stet add` and your first `stet prove` each spend some seconds
+proving that again. `stet add` still counts two loops that "may not terminate", since they're in a
+private module, which can't say `must terminate` itself. They're proved to end. You can rely on that
+by `claim terminates` on a function that calls the package, but Stet refuses `must terminate` on
+your whole program, since that doesn't use the package's proofs.
 
 ## What's only tested
 
-- That the order is C3's, where several would meet the rules. It's compared with a textbook version,
-  and with Python's on 40,000 random declarations.
-- That a refusal gives the right reason, and that a clash names the right declarations.
-- That a batch is accepted whenever it's possible, in any order, and that all of its kinds are added.
-- That calls end, and don't panic. Indexes that aren't proved to be in range are checked at run time.
+- That the rule of choice above is what others mean by C3. Orders are compared with a textbook
+  version, and with Python's on 40,000 random declarations.
+- The words of each message, and the name in an `UnknownKind`.
+- Which problem is reported if there are several, and that parents which are listed far apart make
+  one demand.
+- That `declarations()` is in the order in which they were accepted.
+- Handlers of other types, such as texts and functions.
+- That the package can be added to another project and released there. After you change a proof, run
+  [slow/added_to_a_project.sh](slow/added_to_a_project.sh), which `stet test --scripts` leaves out.
 
 ## Size
 
