@@ -7,6 +7,7 @@ fn main() {
   timed("a chain of 5,000", () => chain(5_000))
   timed("1,000 stacked diamonds", () => diamonds(1_000))
   timed("5,000 parents", () => wide(5_000))
+  timed("5,000 parents, some related", () => wide_and_related(5_000))
 }
 
 fn timed<E>(name: Str, run: fn() fails E) {
@@ -63,6 +64,18 @@ fn wide(count: Size) {
   kinds.declare("all reversed", parents.reversed())
   kinds.declare("both", ["all", "all reversed"]) catch :clash(clash) {
     return check(clash.declarations().size == 3)
+  }
+
+  check(false)
+}
+
+// Every fourth parent inherits from one that's listed just after it, which isn't why they clash.
+fn wide_and_related(count: Size) {
+  var kinds = numbered(count, i => if i % 4 == 1 { [i + 2] } else { [] })
+  kinds.declare("all", List.filled_by(count, i => "{i}"))
+  kinds.declare("ends reversed", ["{count - 2}", "0"])
+  kinds.declare("both", ["all", "ends reversed"]) catch :clash(clash) {
+    return check(clash.demands.size == 2)
   }
 
   check(false)

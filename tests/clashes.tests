@@ -51,6 +51,13 @@ test "parents that are listed far apart make one demand" {
     == ["X(A, M, N, B) lists A before B", "Y(B, A) lists B before A"]
 }
 
+test "parents that are listed far apart make one demand, even if those between them are related" {
+  expect demands_of("A; B; M B; N; X A M N B; Y B A; Z X Y")
+    == ["X(A, M, N, B) lists A before B", "Y(B, A) lists B before A"]
+  expect demands_of("A; B; P; M P; N; O; X A M N O P B; Y B A; Z X Y")
+    == ["X(A, M, N, O, P, B) lists A before B", "Y(B, A) lists B before A"]
+}
+
 test "a chain of declarations is followed through any place in a list of parents" {
   clash = clash_of("A; B; M; N B; X M A N; Y B A; Z X Y")
   expect clash.declarations() == parse("Z X Y; X M A N; N B; Y B A")
