@@ -44,6 +44,30 @@ pub fn asked_to_follow(parents_of: Map<Text, List<Text>>, kinds: [Text], first: 
   followers
 }
 
+// Returns how few of these kinds' declarations it takes to make a chain from `first` to `second`.
+pub fn fewest_demands(
+  parents_of: Map<Text, List<Text>>,
+  kinds: [Text],
+  first: Str,
+  second: Str,
+) -> Int? {
+  var reached: List<Text> = [first]
+  for count in 1..=kinds.size {
+    var next = copy reached
+    for kind in kinds {
+      line: List<Text> = [kind] + parents_of[kind]
+      if line.find_where(name => reached.has(name)) is some(at) {
+        for name in line[at + 1..] { next.push_unique(name) }
+      }
+    }
+
+    if next.has(second) { return count }
+    reached = next
+  }
+
+  none
+}
+
 // Says whether the kind is its own ancestor. A name that isn't in `parents_of` has no parents.
 pub fn is_on_cycle(parents_of: Map<Text, List<Text>>, kind: Str) -> Bool {
   var ancestors = Set.of(parents_of[kind])
