@@ -127,8 +127,10 @@ fn Hierarchy.origins(self, id: Id, first: Id, second: Id) -> List<Link> {
   }
 
   order = @kinds.value_at(id).order
-  stated = @stated_links(order)
-  if shortest_path(stated, first, second) is some(path) { return @join_runs(path) }
+  lists = order.map(ancestor => @stated_order(ancestor))
+  if shortest_path(lists, first, second) is some(path) {
+    return path.map(link => Link { ..link, source: order[link.source] })
+  }
 
   // The most general kind that has both can't have inherited their order.
   source = order.last_where(ancestor => {
@@ -137,48 +139,30 @@ fn Hierarchy.origins(self, id: Id, first: Id, second: Id) -> List<Link> {
   }) else panic("the kind's own order has both")
 
   proof most_general_chose(kinds, id, Link { source, first, second })
-  proof no_path_means_no_chain(kinds, id, stated, Link { source, first, second })
+  proof no_path_means_no_chain(kinds, id, lists, Link { source, first, second })
   [Link { source, first, second }]
 }
 
-// Returns what these kinds' declarations say outright: that each kind comes before its parents, and
-// each parent before the next.
-fn Hierarchy.stated_links(self, ids: [Id]) -> List<Link> {
-  proved require every id in ids { 0 <= id < @kinds.size }
-  claim every link in result { ids.has(link.source) and is_stated(@kinds.values(), link) }
-  claim every id in ids { has_links_of(result, id, @kinds.values()[id].parents) }
+// Returns what a kind's declaration says outright: the kind comes first, and then each parent.
+fn Hierarchy.stated_order(self, id: Id) -> List<Id> {
+  proved require 0 <= id < @kinds.size
+  claim result == [id] + @kinds.values()[id].parents
 
-  var links = List<Link>()
-  for done, source in ids {
-    invariant every id in ids[..done] { has_links_of(links, id, @kinds.values()[id].parents) }
-    invariant every link in links { ids.has(link.source) and is_stated(@kinds.values(), link) }
-
-    parents = @kinds.value_at(source).parents
-    spec before = links
-    for i, parent in parents {
-      invariant has_links_of(links, source, parents[..i])
-        and every link in before { links.has(link) }
-
-      links.push(Link { source, first: source, second: parent })
-      if i > 0 {
-        links.push(Link { source, first: parents[i - 1], second: parent })
-      }
-    }
-  }
-
-  links
+  [id] + @kinds.value_at(id).parents
 }
 
-fn shortest_path(links: [Link], start: Id, goal: Id) -> List<Link>? {
+// Returns as few links as lead from `start` to `goal`. A link can go from any item of a list to any
+// later one, and its source is that list's position.
+fn shortest_path(lists: [List<Id>], start: Id, goal: Id) -> List<Link>? {
   proved require start != goal
   claim if result is some(path) {
-    is_path(path, start, goal) and every link in path { links.has(link) }
+    is_path(path, start, goal) and every link in path { link.is_in(lists) }
   }
 
-  claim if result is none { is_cut_off(links, start, goal) }
+  claim if result is none { is_cut_off(lists, start, goal) }
 
-  onward = steps_toward(links, goal)
-  proof unreached_is_cut_off(links, onward, start, goal)
+  onward = steps_toward(lists, goal)
+  proof unreached_is_cut_off(lists, onward, start, goal)
   var path = List<Link>(), at = start
   while at != goal {
     invariant if path.size == 0 { at == start } else { is_path(path, start, at) }
@@ -195,81 +179,90 @@ fn shortest_path(links: [Link], start: Id, goal: Id) -> List<Link>? {
 
 // Returns the link to take from each kind that leads to the goal. The search goes backward from the
 // goal, so that a path can be read off forward.
-fn steps_toward(links: [Link], goal: Id) -> Map<Id, Link> {
-  claim are_steps_toward(result, links, goal)
-  claim every link in links {
-    if is_reached(result, goal, link.second) { result.has(link.first) }
+fn steps_toward(lists: [List<Id>], goal: Id) -> Map<Id, Link> {
+  claim are_steps_toward(result, lists, goal)
+  claim every list in lists, at, id in list {
+    if is_reached(result, goal, id) { are_reached(result, list, at) }
   }
 
-  links_into = links.group_by(link => link.second)
+  places = places_in(lists)
+  places_of = places.group_by(place => place.id)
+
+  // How many of each list's first items have been reached, so that none is looked at twice.
+  var searched = List.filled(lists.size, 0)
   var onward = Map<Id, Link>(), queue = Deque<Id>()
   queue.push_back(goal)
   while queue.pop_front() is some(id) {
-    invariant are_steps_toward(onward, links, goal)
+    invariant are_steps_toward(onward, lists, goal) and are_searched(onward, lists, searched)
     invariant every waiting in queue { is_reached(onward, goal, waiting) }
-    invariant every link in links {
-      if is_reached(onward, goal, link.second) {
-        onward.has(link.first) or queue.items().has(link.second)
+    invariant every place in places {
+      if is_reached(onward, goal, place.id) {
+        place.at <= searched[place.source] or queue.items().has(place.id)
       }
     }
 
-    decreases queue.size + count_unreached(onward, links)
+    decreases queue.size + count_unreached(onward, places)
 
-    spec work_left = queue.size + count_unreached(onward, links)
-    incoming = links_into.get(id) else continue
-    prove every link in links {
-      if link.second == id { incoming.has(link) }
+    spec work_left = queue.size + count_unreached(onward, places)
+    its_places = places_of.get(id) else continue
+    prove every place in places {
+      if place.id == id { its_places.has(place) }
     }
 
-    prove every link in incoming { link.second == id and links.has(link) }
-    for done, link in incoming {
-      invariant are_steps_toward(onward, links, goal) and is_reached(onward, goal, id)
+    prove every place in its_places { place.id == id and places.has(place) }
+    for done, place in its_places {
+      invariant are_steps_toward(onward, lists, goal) and are_searched(onward, lists, searched)
+      invariant is_reached(onward, goal, id)
       invariant every waiting in queue { is_reached(onward, goal, waiting) }
-      invariant queue.size + count_unreached(onward, links) <= work_left
-      invariant every seen in incoming[..done] { onward.has(seen.first) }
-      invariant every other in links {
-        if other.second != id and is_reached(onward, goal, other.second) {
-          onward.has(other.first) or queue.items().has(other.second)
+      invariant queue.size + count_unreached(onward, places) <= work_left
+      invariant every seen in its_places[..done] { seen.at <= searched[seen.source] }
+      invariant every other in places {
+        if other.id != id and is_reached(onward, goal, other.id) {
+          other.at <= searched[other.source] or queue.items().has(other.id)
         }
       }
 
-      if onward.has(link.first) { continue }
-      onward[link.first] = link
-      queue.push_back(link.first)
+      if place.at <= searched[place.source] { continue }
+      for at in searched[place.source]..place.at {
+        invariant are_steps_toward(onward, lists, goal) and are_searched(onward, lists, searched)
+        invariant is_reached(onward, goal, id) and are_reached(onward, lists[place.source], at)
+        invariant every waiting in queue { is_reached(onward, goal, waiting) }
+        invariant queue.size + count_unreached(onward, places) <= work_left
+        invariant every other in places {
+          if other.id != id and is_reached(onward, goal, other.id) {
+            other.at <= searched[other.source] or queue.items().has(other.id)
+          }
+        }
+
+        first = lists[place.source][at]
+        if onward.has(first) { continue }
+        onward[first] = Link { source: place.source, first, second: id }
+        queue.push_back(first)
+      }
+
+      searched[place.source] = place.at
     }
   }
 
   onward
 }
 
-// Makes one link of each run that comes from a single declaration.
-fn Hierarchy.join_runs(self, path: [Link]) -> List<Link> {
-  spec kinds = @kinds.values()
+// Says that the list numbered `source` has `id` at the position `at`.
+type Place { source: Int, at: Int, id: Id }
 
-  proved require path.size > 0 and is_path(path, path[0].first, path[path.size - 1].second)
-  proved require every link in path { is_stated(kinds, link) }
-  claim is_path(result, path[0].first, path[path.size - 1].second)
-  claim every link in result {
-    is_stated(kinds, link) and path.any(part => part.source == link.source)
+fn places_in(lists: [List<Id>]) -> List<Place> {
+  claim every place in result { is_place(lists, place) }
+  claim every source, list in lists, at, id in list { result.has(Place { source, at, id }) }
+
+  var places = List<Place>()
+  for source, list in lists {
+    invariant every place in places { is_place(lists, place) }
+    invariant every i in 0..source, at, id in lists[i] { places.has(Place { source: i, at, id }) }
+
+    places.append(List.filled_by(list.size, at => Place { source, at, id: list[at] }))
   }
 
-  var joined = List<Link>()
-  for done, link in path {
-    invariant if done == 0 {
-      joined.size == 0
-    } else {
-      is_path(joined, path[0].first, path[done - 1].second)
-    }
-
-    if edit joined.last() is some(run) and run.source == link.source {
-      proof stated_links_join(kinds, run, link)
-      run.second = link.second
-    } else {
-      joined.push(link)
-    }
-  }
-
-  joined
+  places
 }
 
 // The claims about clashes are written in terms of these definitions, which are never compiled.

@@ -32,12 +32,6 @@ spec fn has_both(kinds: [Kind], id: Id, link: Link) -> Bool {
   0 <= id < kinds.size and kinds[id].order.has(link.first) and kinds[id].order.has(link.second)
 }
 
-proof fn stated_links_join(kinds: [Kind], a: Link, b: Link) {
-  require all_are_in_order(kinds), is_stated(kinds, a), is_stated(kinds, b)
-  require a.source == b.source, a.second == b.first
-  claim is_stated(kinds, Link { ..a, second: b.second })
-}
-
 proof fn most_general_chose(kinds: [Kind], id: Id, link: Link) {
   require all_are_in_order(kinds), 0 <= id < kinds.size
 

@@ -5,22 +5,27 @@
 
 part of lineage
 
-spec fn has_links_of(links: [Link], source: Id, parents: [Id]) -> Bool {
-  every i, parent in parents {
-    has_link(links, source, parent) and (i == 0 or has_link(links, parents[i - 1], parent))
-  }
-}
-
-spec fn has_link(links: [Link], first: Id, second: Id) -> Bool {
-  any link in links { link.first == first and link.second == second }
+spec fn is_place(lists: [List<Id>], place: Place) -> Bool {
+  0 <= place.source < lists.size
+    and 0 <= place.at < lists[place.source].size
+    and lists[place.source][place.at] == place.id
 }
 
 spec fn is_reached(onward: Map<Id, Link>, goal: Id, id: Id) -> Bool { id == goal or onward.has(id) }
 
-spec fn are_steps_toward(onward: Map<Id, Link>, links: [Link], goal: Id) -> Bool {
+// The list's first `count` items each have a step to take.
+spec fn are_reached(onward: Map<Id, Link>, list: [Id], count: Int) -> Bool {
+  0 <= count <= list.size and every at in 0..count { onward.has(list[at]) }
+}
+
+spec fn are_searched(onward: Map<Id, Link>, lists: [List<Id>], searched: [Int]) -> Bool {
+  searched.size == lists.size and every i, list in lists { are_reached(onward, list, searched[i]) }
+}
+
+spec fn are_steps_toward(onward: Map<Id, Link>, lists: [List<Id>], goal: Id) -> Bool {
   every id, link in onward {
     link.first == id
-      and links.has(link)
+      and link.is_in(lists)
       and is_reached(onward, goal, link.second)
       and (link.second == goal
         or id == goal
@@ -33,22 +38,22 @@ spec fn when_reached(onward: Map<Id, Link>, goal: Id, id: Id) -> Int {
   if id == goal { 0 } else { 1 + (onward.position(id) else onward.size) }
 }
 
-spec fn count_unreached(onward: Map<Id, Link>, links: [Link]) -> Int {
-  links.count(link => not onward.has(link.first))
+spec fn count_unreached(onward: Map<Id, Link>, places: [Place]) -> Int {
+  places.count(place => not onward.has(place.id))
 }
 
 // Some kinds. Unlike a plain List, it has no limit on its size for a proof to meet.
 spec data Region { ids: List<Id> }
 
-spec fn no_link_enters(inside: Region, links: [Link]) -> Bool {
-  every link in links {
-    if inside.ids.has(link.second) { inside.ids.has(link.first) }
+spec fn no_link_enters(inside: Region, lists: [List<Id>]) -> Bool {
+  every list in lists, j in 0..list.size, i in 0..j {
+    if inside.ids.has(list[j]) { inside.ids.has(list[i]) }
   }
 }
 
-spec fn is_cut_off(links: [Link], start: Id, goal: Id) -> Bool {
+spec fn is_cut_off(lists: [List<Id>], start: Id, goal: Id) -> Bool {
   any inside: Region {
-    inside.ids.has(goal) and not inside.ids.has(start) and no_link_enters(inside, links)
+    inside.ids.has(goal) and not inside.ids.has(start) and no_link_enters(inside, lists)
   }
 }
 
@@ -73,43 +78,36 @@ spec fn has_no_chain(kinds: [Kind], link: Link) -> Bool {
   any inside: Region { separates(inside, kinds, link) }
 }
 
-proof fn unreached_is_cut_off(links: [Link], onward: Map<Id, Link>, start: Id, goal: Id) {
-  require every link in links {
-    if is_reached(onward, goal, link.second) { onward.has(link.first) }
+proof fn unreached_is_cut_off(lists: [List<Id>], onward: Map<Id, Link>, start: Id, goal: Id) {
+  require every list in lists, at, id in list {
+    if is_reached(onward, goal, id) { are_reached(onward, list, at) }
   }
 
-  claim is_reached(onward, goal, start) or is_cut_off(links, start, goal)
+  claim is_reached(onward, goal, start) or is_cut_off(lists, start, goal)
 
   inside = Region { ids: onward.keys() + [goal] }
   prove every id: Id { inside.ids.has(id) == is_reached(onward, goal, id) }
-  if not is_reached(onward, goal, start) { region_cuts_off(inside, links, start, goal) }
+  if not is_reached(onward, goal, start) { region_cuts_off(inside, lists, start, goal) }
 }
 
-proof fn region_cuts_off(inside: Region, links: [Link], start: Id, goal: Id) {
-  require inside.ids.has(goal), not inside.ids.has(start), no_link_enters(inside, links)
-  claim is_cut_off(links, start, goal)
+proof fn region_cuts_off(inside: Region, lists: [List<Id>], start: Id, goal: Id) {
+  require inside.ids.has(goal), not inside.ids.has(start), no_link_enters(inside, lists)
+  claim is_cut_off(lists, start, goal)
 }
 
-proof fn no_path_means_no_chain(kinds: [Kind], id: Id, links: [Link], link: Link) {
+proof fn no_path_means_no_chain(kinds: [Kind], id: Id, lists: [List<Id>], link: Link) {
   require all_are_in_order(kinds), 0 <= id < kinds.size, kinds[id].order.has(link.source)
-  require every source in kinds[id].order { has_links_of(links, source, kinds[source].parents) }
-  require is_cut_off(links, link.first, link.second)
+  require lists.size == kinds[id].order.size
+  require every i, source in kinds[id].order { lists[i] == [source] + kinds[source].parents }
+  require is_cut_off(lists, link.first, link.second)
   claim has_no_chain(kinds, link)
 
   prove is_in_order(kinds, id, kinds[id])
-  prove every source in kinds[id].order, inside: Region {
-    if no_link_enters(inside, links) { no_demand_enters(inside, source, kinds[source].parents) }
+  prove every i, source in kinds[id].order, inside: Region {
+    if no_link_enters(inside, lists) { no_demand_enters(inside, source, kinds[source].parents) }
   } by {
-    neighbors_are_enough(inside, links, source, kinds[source].parents)
-  }
-}
-
-proof fn neighbors_are_enough(inside: Region, links: [Link], source: Id, parents: [Id]) {
-  require no_link_enters(inside, links), has_links_of(links, source, parents)
-  claim no_demand_enters(inside, source, parents)
-
-  if parents.size > 0 {
-    neighbors_are_enough(inside, links, source, parents[..parents.size - 1])
+    prove lists[i][0] == source
+    prove every j, parent in kinds[source].parents { lists[i][j + 1] == parent }
   }
 }
 
