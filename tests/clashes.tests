@@ -69,10 +69,22 @@ test "an order that only C3 chose is traced to the kind where it chose" {
     == ["X(P, Q) merges its ancestors with A before B", "Y(B, A) lists B before A"]
 }
 
-test "an order that rests partly on a choice of C3's is put down to the kind that first has both" {
-  // P chose A before M, and Q lists M before B.
-  expect demands_of("A; B; M; A2 A; M2 M; P A2 M2; Q M B; X P Q; Y B A; Z X Y")
-    == ["X(P, Q) merges its ancestors with A before B", "Y(B, A) lists B before A"]
+test "a kind whose parents left it no choice isn't blamed for its order" {
+  // P chose A before M, and Q lists M before B, so it makes no difference how X lists them.
+  joined = each("X P Q", "X Q P")
+  expect demands_of("A; B; M; A2 A; M2 M; P A2 M2; Q M B; {joined}; Y B A; Z X Y") == [
+    "P(A2, M2) merges its ancestors with A before M",
+    "Q(M, B) lists M before B",
+    "Y(B, A) lists B before A",
+  ]
+}
+
+test "a kind's own list of parents can be part of what left it no choice" {
+  expect demands_of("A; B; M; A2 A; M2 M; P A2 M2; X P M B; Y B A; Z X Y") == [
+    "P(A2, M2) merges its ancestors with A before M",
+    "X(P, M, B) lists M before B",
+    "Y(B, A) lists B before A",
+  ]
 }
 
 test "every clash is a ring of demands that its declarations really make" (seed: u64) {
