@@ -314,23 +314,23 @@ pub spec fn Hierarchy.bears_out(self, demand: Demand) -> Bool {
 }
 
 // The kind's order has `first` before `second`, though it didn't inherit that, and no chain of its
-// own and its ancestors' declarations asks for it.
+// own and its ancestors' declarations and its parents' orders asks for it.
 pub spec fn Hierarchy.chose(self, kind: Str, first: Text, second: Text) -> Bool {
   is_before(@order_of(kind), first, second)
     and not (any parent in @parents_of(kind) {
       @order_of(parent).has(first) and @order_of(parent).has(second)
     })
     and every chain: List<Text> {
-      not (chain.first() == first
-        and chain.last() == second
-        and @ask_for_chain(@order_of(kind), chain))
+      not (chain.first() == first and chain.last() == second and @must_keep_chain(kind, chain))
     }
 }
 
-// Each name in the chain is put before the next by the declaration of one of these kinds.
-pub spec fn Hierarchy.ask_for_chain(self, kinds: [Text], chain: [Text]) -> Bool {
+// Each name in the chain is put before the next by the declaration of the kind or an ancestor, or
+// by a parent's order.
+pub spec fn Hierarchy.must_keep_chain(self, kind: Str, chain: [Text]) -> Bool {
   every i in 1..chain.size {
-    any kind in kinds { @asks_for(kind, chain[i - 1], chain[i]) }
+    (any ancestor in @order_of(kind) { @asks_for(ancestor, chain[i - 1], chain[i]) })
+      or any parent in @parents_of(kind) { is_before(@order_of(parent), chain[i - 1], chain[i]) }
   }
 }
 

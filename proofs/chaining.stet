@@ -120,13 +120,13 @@ proof fn naming_makes_no_chain(hierarchy: Hierarchy, link: Link) {
   claim every chain: List<Text> {
     not (chain.first() == names[link.first]
       and chain.last() == names[link.second]
-      and hierarchy.ask_for_chain(hierarchy.order_of(names[link.source]), chain))
+      and hierarchy.must_keep_chain(names[link.source], chain))
   }
 
   prove every inside: Region, chain: List<Text> {
     if separates(inside, kinds, link)
         and chain.last() == names[link.second]
-        and hierarchy.ask_for_chain(hierarchy.order_of(names[link.source]), chain) {
+        and hierarchy.must_keep_chain(names[link.source], chain) {
       chain.first() != names[link.first]
     }
   } by {
@@ -146,7 +146,7 @@ proof fn chain_stays_inside(
 
   require is_between_kinds(kinds, link), separates(inside, kinds, link)
   require 0 <= at < chain.size, chain.last() == names[link.second]
-  require hierarchy.ask_for_chain(hierarchy.order_of(names[link.source]), chain)
+  require hierarchy.must_keep_chain(names[link.source], chain)
   decreases chain.size - at
 
   claim hierarchy.kinds.position(chain[at]) is some(id) and inside.ids.has(id)

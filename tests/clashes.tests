@@ -101,3 +101,30 @@ test "every clash is a ring of demands that its declarations really make" (seed:
     accepted[declaration.kind] = declaration.parents
   }
 }
+
+// Random declarations mostly clash outright. These clash over orders that C3 had a part in.
+test "reversing any two kinds of an order makes a ring of real demands" (seed: u64) {
+  var rng = random.new(seed), kinds = Hierarchy.new(), accepted = Map<Text, List<Text>>()
+  for number in 0..14 {
+    var declaration = random_declaration(edit rng, "k{number}", accepted.keys())
+    declaration.parents.truncate(number / 4)
+    kinds.declare(declaration.kind, declaration.parents) catch :clash(_) { continue }
+    accepted[declaration.kind] = declaration.parents
+  }
+
+  newest = copy accepted.key_at(accepted.size - 1)
+  order = kinds.order(newest)
+  for j in 1..order.size {
+    for i in 1..j {
+      var trial = copy kinds
+      accepted["reversed"] = [order[j], order[i]]
+      trial.declare("reversed", accepted["reversed"]) catch :clash(_) { continue }
+      trial.declare("both", [newest, "reversed"]) catch :clash(clash) {
+        check_ring(clash, accepted)
+        continue
+      }
+
+      panic("a kind reversed its parent's order")
+    }
+  }
+}

@@ -29,6 +29,12 @@ pub fn check_ring(clash: Clash, accepted: Map<Text, List<Text>>) {
         // If declarations did ask for this order, the clash would have left them out.
         asked_for = model.asked_to_follow(accepted, order(accepted, kind), demand.first)
         expect not asked_for.has(demand.second)
+
+        // It was a choice, so the kind could have had them the other way round.
+        var lists = parents.map(parent => order(accepted, parent))
+        lists.push([kind] + parents)
+        lists.push([demand.second, demand.first])
+        expect model.merge(lists) is not none
       }
     }
   }
