@@ -54,7 +54,8 @@ A `Clash` means that no order is possible, whether parents disagree or a kind in
 Its `declarations()` are the refused one and those that it clashes with, which may be far up the
 hierarchy. Its `demands` each say that one `declaration` needs `first` before `second`, and together
 they go round in a ring. A demand's `reason()` is `:parent` (a kind precedes its parent), `:listed`
-(the order of a list of parents) or `:merged` (C3 chose that order when the kind was declared).
+(the order of a list of parents) or `:merged` (the kind's parents allowed either order, and C3 chose
+this one when the kind was declared).
 
 ## Handlers
 
@@ -104,7 +105,7 @@ Refusals:
   demand comes from the refused declaration or that of one of its ancestors.
 - Each demand is really made by its declaration, for the reason that it gives. It's only `:merged`
   if that kind's order has it, no parent's does, and no chain of its own and its ancestors'
-  declarations asks for it.
+  declarations and its parents' orders asks for it.
 - A clash's `declarations()` are the refused one and then each other that makes a demand, once.
 
 Plans:

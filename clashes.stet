@@ -12,7 +12,7 @@ pub data Demand { declaration: Declaration, first: Text, second: Text }
 pub type Reason =
   | parent  // The declaration makes `second` a parent of `first`.
   | listed  // It lists both as parents, in this order.
-  | merged  // No declaration asks for this order, but C3 chose it when this one joined the two.
+  | merged  // The kind's parents allowed either order, and C3 chose this one when it was declared.
 
 // Returns the refused declaration, and then each other one that makes a demand, once.
 pub fn Clash.declarations(self) -> List<Declaration> {
@@ -120,11 +120,7 @@ fn Hierarchy.origins(self, id: Id, first: Id, second: Id) -> List<Link> {
 
   proved require 0 <= id < kinds.size and is_before(kinds[id].order, first, second)
   claim is_path(result, first, second)
-  claim every link in result {
-    kinds[id].order.has(link.source)
-      and is_between_kinds(kinds, link)
-      and (is_stated(kinds, link) or (is_chosen(kinds, link) and has_no_chain(kinds, link)))
-  }
+  claim every link in result { kinds[id].order.has(link.source) and is_origin(kinds, link) }
 
   order = @kinds.value_at(id).order
   lists = order.map(ancestor => @stated_order(ancestor))
@@ -132,15 +128,54 @@ fn Hierarchy.origins(self, id: Id, first: Id, second: Id) -> List<Link> {
     return path.map(link => Link { ..link, source: order[link.source] })
   }
 
-  // The most general kind that has both can't have inherited their order.
-  source = order.last_where(ancestor => {
-    inherited = @kinds.value_at(ancestor).order
-    inherited.has(first) and inherited.has(second)
-  }) else panic("the kind's own order has both")
+  // C3 had a part in it. A kind comes before its ancestors, so a link that's passed up to a parent
+  // is traced further when that parent's turn comes.
+  var path: List<Link> = [Link { source: id, first, second }]
+  for done, kind in order {
+    invariant is_path(path, first, second)
+    invariant every link in path { is_traced(kinds, order, done, link) }
 
-  proof most_general_chose(kinds, id, Link { source, first, second })
-  proof no_path_means_no_chain(kinds, id, lists, Link { source, first, second })
-  [Link { source, first, second }]
+    var traced = List<Link>()
+    for i, link in path {
+      invariant if i == 0 { traced.size == 0 } else { is_path(traced, first, path[i - 1].second) }
+      invariant every step in traced { is_traced(kinds, order, done + 1, step) }
+
+      steps = if link.source == kind { @pass_up(link) } else { [link] }
+      prove every step in steps { is_traced(kinds, order, done + 1, step) } by {
+        if link.source == kind { parents_come_later(kinds, id, done, step) }
+      }
+
+      traced.append(steps)
+    }
+
+    path = traced
+  }
+
+  path
+}
+
+// Returns the links of a kind's declaration and its parents' orders that left it no choice about a
+// link of its own order. If it had a choice, that's just the link itself.
+fn Hierarchy.pass_up(self, link: Link) -> List<Link> {
+  spec kinds = @kinds.values()
+
+  proved require is_kept(kinds, link)
+  claim is_path(result, link.first, link.second)
+  claim every step in result { is_passed_up(kinds, link.source, step) }
+
+  sources = @stated_order(link.source)
+  lists = [sources] + sources[1..].map(parent => copy @kinds.value_at(parent).order)
+  steps = shortest_path(lists, link.first, link.second) else {
+    proof no_path_means_chosen(kinds, lists, link)
+    return [link]
+  }
+
+  passed = steps.map(step => Link { ..step, source: sources[step.source] })
+  prove every i, step in passed { is_passed_up(kinds, link.source, step) } by {
+    if steps[i].source == 0 { stated_order_is_kept(kinds, step) }
+  }
+
+  passed
 }
 
 // Returns what a kind's declaration says outright: the kind comes first, and then each parent.
@@ -160,6 +195,13 @@ fn shortest_path(lists: [List<Id>], start: Id, goal: Id) -> List<Link>? {
   }
 
   claim if result is none { is_cut_off(lists, start, goal) }
+
+  // An order may be handed down a long line of descent, and a search at each step would be slow.
+  for source, list in lists {
+    if list.find(start) is some(at) and list[at + 1..].has(goal) {
+      return [Link { source, first: start, second: goal }]
+    }
+  }
 
   onward = steps_toward(lists, goal)
   proof unreached_is_cut_off(lists, onward, start, goal)

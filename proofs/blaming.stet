@@ -23,8 +23,7 @@ spec fn is_stated(kinds: [Kind], link: Link) -> Bool {
 
 // The source's order has the link, and no parent's does.
 spec fn is_chosen(kinds: [Kind], link: Link) -> Bool {
-  0 <= link.source < kinds.size
-    and is_before(kinds[link.source].order, link.first, link.second)
+  is_kept(kinds, link)
     and not any parent in kinds[link.source].parents { has_both(kinds, parent, link) }
 }
 
@@ -32,28 +31,60 @@ spec fn has_both(kinds: [Kind], id: Id, link: Link) -> Bool {
   0 <= id < kinds.size and kinds[id].order.has(link.first) and kinds[id].order.has(link.second)
 }
 
-proof fn most_general_chose(kinds: [Kind], id: Id, link: Link) {
+// The source's order has the link.
+spec fn is_kept(kinds: [Kind], link: Link) -> Bool {
+  0 <= link.source < kinds.size and is_before(kinds[link.source].order, link.first, link.second)
+}
+
+// The source is responsible for the link, so there's no tracing it any further.
+spec fn is_origin(kinds: [Kind], link: Link) -> Bool {
+  is_between_kinds(kinds, link)
+    and (is_stated(kinds, link) or (is_chosen(kinds, link) and has_no_chain(kinds, link)))
+}
+
+// The link is that of a kind in the order, and if that's among the first `done`, it's an origin.
+spec fn is_traced(kinds: [Kind], order: [Id], done: Int, link: Link) -> Bool {
+  is_kept(kinds, link) and any at, source in order {
+    source == link.source and (at >= done or is_origin(kinds, link))
+  }
+}
+
+// This kind is the link's origin, or the link is in the order of one of its parents.
+spec fn is_passed_up(kinds: [Kind], id: Id, link: Link) -> Bool {
+  0 <= id < kinds.size
+    and is_kept(kinds, link)
+    and if link.source == id { is_origin(kinds, link) } else { kinds[id].parents.has(link.source) }
+}
+
+proof fn stated_order_is_kept(kinds: [Kind], link: Link) {
+  require all_are_in_order(kinds), 0 <= link.source < kinds.size
+  require is_before([link.source] + kinds[link.source].parents, link.first, link.second)
+  claim is_kept(kinds, link) and is_origin(kinds, link)
+
+  prove is_in_order(kinds, link.source, kinds[link.source])
+  prove is_stated(kinds, link)
+}
+
+proof fn parents_come_later(kinds: [Kind], id: Id, done: Int, link: Link) {
   require all_are_in_order(kinds), 0 <= id < kinds.size
 
   spec order = kinds[id].order
 
-  require is_before(order, link.first, link.second), has_both(kinds, link.source, link)
-  require any at, source in order {
-    source == link.source
-      and every later in at + 1..order.size { not has_both(kinds, order[later], link) }
-  }
+  require 0 <= done < order.size, is_passed_up(kinds, order[done], link)
 
-  claim is_chosen(kinds, link)
+  claim is_traced(kinds, order, done + 1, link)
 
-  prove keeps(order, kinds[link.source].order)
+  kind = order[done]
+  prove is_in_order(kinds, id, kinds[id]) and is_in_order(kinds, kind, kinds[kind])
+  prove keeps(order, kinds[kind].order)
+  prove link.source == kind or is_before(kinds[kind].order, kind, link.source)
 }
 
 proof fn naming_keeps_demand(hierarchy: Hierarchy, link: Link, demand: Demand) {
   spec names = hierarchy.kinds.keys()
   spec kinds = hierarchy.kinds.values()
 
-  require is_between_kinds(kinds, link),
-    is_stated(kinds, link) or (is_chosen(kinds, link) and has_no_chain(kinds, link))
+  require is_origin(kinds, link)
   require demand.declaration.kind == names[link.source],
     hierarchy.has_declaration(demand.declaration)
   require demand.first == names[link.first], demand.second == names[link.second]

@@ -1,4 +1,5 @@
-// Shows that an order is only put down to C3 if no chain of declarations asks for it.
+// Shows that an order is only put down to C3 if no chain of declarations and of parents' orders
+// asks for it.
 //
 // The search finds all that leads to `second`. If `first` isn't among that, then nothing leads from
 // outside that set into it, so no chain can.
@@ -45,15 +46,17 @@ spec fn count_unreached(onward: Map<Id, Link>, places: [Place]) -> Int {
 // Some kinds. Unlike a plain List, it has no limit on its size for a proof to meet.
 spec data Region { ids: List<Id> }
 
-spec fn no_link_enters(inside: Region, lists: [List<Id>]) -> Bool {
-  every list in lists, j in 0..list.size, i in 0..j {
+spec fn no_link_enters(inside: Region, list: [Id]) -> Bool {
+  every j in 0..list.size, i in 0..j {
     if inside.ids.has(list[j]) { inside.ids.has(list[i]) }
   }
 }
 
 spec fn is_cut_off(lists: [List<Id>], start: Id, goal: Id) -> Bool {
   any inside: Region {
-    inside.ids.has(goal) and not inside.ids.has(start) and no_link_enters(inside, lists)
+    inside.ids.has(goal)
+      and not inside.ids.has(start)
+      and every list in lists { no_link_enters(inside, list) }
   }
 }
 
@@ -69,8 +72,11 @@ spec fn separates(inside: Region, kinds: [Kind], link: Link) -> Bool {
   0 <= link.source < kinds.size
     and inside.ids.has(link.second)
     and not inside.ids.has(link.first)
-    and every id in kinds[link.source].order {
+    and (every id in kinds[link.source].order {
       0 <= id < kinds.size and no_demand_enters(inside, id, kinds[id].parents)
+    })
+    and every parent in kinds[link.source].parents {
+      0 <= parent < kinds.size and no_link_enters(inside, kinds[parent].order)
     }
 }
 
@@ -91,24 +97,67 @@ proof fn unreached_is_cut_off(lists: [List<Id>], onward: Map<Id, Link>, start: I
 }
 
 proof fn region_cuts_off(inside: Region, lists: [List<Id>], start: Id, goal: Id) {
-  require inside.ids.has(goal), not inside.ids.has(start), no_link_enters(inside, lists)
+  require inside.ids.has(goal),
+    not inside.ids.has(start),
+    every list in lists { no_link_enters(inside, list) }
   claim is_cut_off(lists, start, goal)
 }
 
-proof fn no_path_means_no_chain(kinds: [Kind], id: Id, lists: [List<Id>], link: Link) {
-  require all_are_in_order(kinds), 0 <= id < kinds.size, kinds[id].order.has(link.source)
-  require lists.size == kinds[id].order.size
-  require every i, source in kinds[id].order { lists[i] == [source] + kinds[source].parents }
-  require is_cut_off(lists, link.first, link.second)
-  claim has_no_chain(kinds, link)
+// `lists` is what the source's declaration says, and then each of its parents' orders.
+proof fn no_path_means_chosen(kinds: [Kind], lists: [List<Id>], link: Link) {
+  require all_are_in_order(kinds), is_kept(kinds, link)
 
-  prove is_in_order(kinds, id, kinds[id])
-  prove every i, source in kinds[id].order, inside: Region {
-    if no_link_enters(inside, lists) { no_demand_enters(inside, source, kinds[source].parents) }
+  spec parents = kinds[link.source].parents
+
+  require lists.size == parents.size + 1, lists[0] == [link.source] + parents
+  require every i, parent in parents { lists[i + 1] == kinds[parent].order }
+  require is_cut_off(lists, link.first, link.second)
+
+  claim is_chosen(kinds, link) and has_no_chain(kinds, link)
+
+  prove is_in_order(kinds, link.source, kinds[link.source])
+  prove every inside: Region {
+    if inside.ids.has(link.second)
+        and not inside.ids.has(link.first)
+        and every list in lists { no_link_enters(inside, list) } {
+      separates(inside, kinds, link) and is_chosen(kinds, link)
+    }
   } by {
-    prove lists[i][0] == source
-    prove every j, parent in kinds[source].parents { lists[i][j + 1] == parent }
+    prove every i, parent in parents { no_link_enters(inside, lists[i + 1]) }
+    parents_are_enough(kinds, inside, link)
   }
+}
+
+// A parent's order has all that its own and its ancestors' declarations ask for.
+proof fn parents_are_enough(kinds: [Kind], inside: Region, link: Link) {
+  require all_are_in_order(kinds), is_kept(kinds, link)
+
+  spec kind = kinds[link.source]
+
+  require inside.ids.has(link.second), not inside.ids.has(link.first)
+  require no_link_enters(inside, [link.source] + kind.parents)
+  require every parent in kind.parents { no_link_enters(inside, kinds[parent].order) }
+
+  claim separates(inside, kinds, link) and is_chosen(kinds, link)
+
+  prove is_in_order(kinds, link.source, kind)
+  prove every j, parent in kind.parents { ([link.source] + kind.parents)[j + 1] == parent }
+  prove no_demand_enters(inside, link.source, kind.parents)
+  prove every parent in kind.parents, id in kinds[parent].order {
+    no_demand_enters(inside, id, kinds[id].parents)
+  } by {
+    order_has_demands(kinds, inside, parent, id)
+  }
+}
+
+proof fn order_has_demands(kinds: [Kind], inside: Region, heir: Id, id: Id) {
+  require all_are_in_order(kinds), 0 <= heir < kinds.size, kinds[heir].order.has(id)
+  require no_link_enters(inside, kinds[heir].order)
+  claim 0 <= id < kinds.size and no_demand_enters(inside, id, kinds[id].parents)
+
+  prove is_in_order(kinds, heir, kinds[heir]) and is_in_order(kinds, id, kinds[id])
+  prove keeps(kinds[heir].order, kinds[id].order)
+  prove no_link_enters(inside, kinds[id].order)
 }
 
 proof fn naming_makes_no_chain(hierarchy: Hierarchy, link: Link) {
@@ -160,5 +209,13 @@ proof fn chain_stays_inside(
     }
   } by {
     name_leads_to_id(hierarchy, source)
+  }
+
+  prove every parent in kinds[link.source].parents {
+    if is_before(hierarchy.order_of(names[parent]), chain[at], chain[at + 1]) {
+      hierarchy.kinds.position(chain[at]) is some(id) and inside.ids.has(id)
+    }
+  } by {
+    name_leads_to_id(hierarchy, parent)
   }
 }

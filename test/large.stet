@@ -8,6 +8,7 @@ fn main() {
   timed("1,000 stacked diamonds", () => diamonds(1_000))
   timed("5,000 parents", () => wide(5_000))
   timed("5,000 parents, some related", () => wide_and_related(5_000))
+  timed("a choice that's inherited 5,000 times", () => inherited_choice(5_000))
 }
 
 fn timed<E>(name: Str, run: fn() fails E) {
@@ -76,6 +77,23 @@ fn wide_and_related(count: Size) {
   kinds.declare("ends reversed", ["{count - 2}", "0"])
   kinds.declare("both", ["all", "ends reversed"]) catch :clash(clash) {
     return check(clash.demands.size == 2)
+  }
+
+  check(false)
+}
+
+// C3 chooses 0 before 1 for kind 4, which is at the top of a chain.
+fn inherited_choice(size: Size) {
+  var kinds = numbered(size, i => match i {
+    1 => []
+    2 | 3 => [i - 2]
+    4 => [2, 3]
+    else => [i - 1]
+  })
+
+  kinds.declare("reversed", ["1", "0"])
+  kinds.declare("both", ["{size - 1}", "reversed"]) catch :clash(clash) {
+    return check(clash.declarations().map(named => copy named.kind) == ["both", "4", "reversed"])
   }
 
   check(false)
