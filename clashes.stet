@@ -132,13 +132,13 @@ fn Hierarchy.origins(self, id: Id, first: Id, second: Id) -> List<Link> {
   // is traced further when that parent's turn comes.
   var path: List<Link> = [Link { source: id, first, second }]
   for done, kind in order {
+    // The path keeps its ends, and the links of the kinds so far can't be traced any further.
     invariant is_path(path, first, second)
     invariant every link in path { is_traced(kinds, order, done, link) }
 
     var traced = List<Link>()
     for i, link in path {
       invariant if i == 0 { traced.size == 0 } else { is_path(traced, first, path[i - 1].second) }
-      invariant every step in traced { is_traced(kinds, order, done + 1, step) }
 
       steps = if link.source == kind { @pass_up(link) } else { [link] }
       prove every step in steps { is_traced(kinds, order, done + 1, step) } by {
@@ -298,9 +298,6 @@ fn places_in(lists: [List<Id>]) -> List<Place> {
 
   var places = List<Place>()
   for source, list in lists {
-    invariant every place in places { is_place(lists, place) }
-    invariant every i in 0..source, at, id in lists[i] { places.has(Place { source: i, at, id }) }
-
     places.append(List.filled_by(list.size, at => Place { source, at, id: list[at] }))
   }
 

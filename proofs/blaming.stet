@@ -60,9 +60,6 @@ proof fn stated_order_is_kept(kinds: [Kind], link: Link) {
   require all_are_in_order(kinds), 0 <= link.source < kinds.size
   require is_before([link.source] + kinds[link.source].parents, link.first, link.second)
   claim is_kept(kinds, link) and is_origin(kinds, link)
-
-  prove is_in_order(kinds, link.source, kinds[link.source])
-  prove is_stated(kinds, link)
 }
 
 proof fn parents_come_later(kinds: [Kind], id: Id, done: Int, link: Link) {
@@ -76,8 +73,6 @@ proof fn parents_come_later(kinds: [Kind], id: Id, done: Int, link: Link) {
 
   kind = order[done]
   prove is_in_order(kinds, id, kinds[id]) and is_in_order(kinds, kind, kinds[kind])
-  prove keeps(order, kinds[kind].order)
-  prove link.source == kind or is_before(kinds[kind].order, kind, link.source)
 }
 
 proof fn naming_keeps_demand(hierarchy: Hierarchy, link: Link, demand: Demand) {

@@ -115,7 +115,6 @@ proof fn no_path_means_chosen(kinds: [Kind], lists: [List<Id>], link: Link) {
 
   claim is_chosen(kinds, link) and has_no_chain(kinds, link)
 
-  prove is_in_order(kinds, link.source, kinds[link.source])
   prove every inside: Region {
     if inside.ids.has(link.second)
         and not inside.ids.has(link.first)
@@ -123,7 +122,6 @@ proof fn no_path_means_chosen(kinds: [Kind], lists: [List<Id>], link: Link) {
       separates(inside, kinds, link) and is_chosen(kinds, link)
     }
   } by {
-    prove every i, parent in parents { no_link_enters(inside, lists[i + 1]) }
     parents_are_enough(kinds, inside, link)
   }
 }
@@ -141,7 +139,6 @@ proof fn parents_are_enough(kinds: [Kind], inside: Region, link: Link) {
   claim separates(inside, kinds, link) and is_chosen(kinds, link)
 
   prove is_in_order(kinds, link.source, kind)
-  prove every j, parent in kind.parents { ([link.source] + kind.parents)[j + 1] == parent }
   prove no_demand_enters(inside, link.source, kind.parents)
   prove every parent in kind.parents, id in kinds[parent].order {
     no_demand_enters(inside, id, kinds[id].parents)
@@ -155,9 +152,7 @@ proof fn order_has_demands(kinds: [Kind], inside: Region, heir: Id, id: Id) {
   require no_link_enters(inside, kinds[heir].order)
   claim 0 <= id < kinds.size and no_demand_enters(inside, id, kinds[id].parents)
 
-  prove is_in_order(kinds, heir, kinds[heir]) and is_in_order(kinds, id, kinds[id])
   prove keeps(kinds[heir].order, kinds[id].order)
-  prove no_link_enters(inside, kinds[id].order)
 }
 
 proof fn naming_makes_no_chain(hierarchy: Hierarchy, link: Link) {
