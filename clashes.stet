@@ -140,6 +140,9 @@ fn Hierarchy.origins(self, id: Id, first: Id, second: Id) -> List<Link> {
     for i, link in path {
       invariant if i == 0 { traced.size == 0 } else { is_path(traced, first, path[i - 1].second) }
 
+      // Without this, the proof takes a long search, which a user's project would have to repeat.
+      invariant every step in traced { is_traced(kinds, order, done + 1, step) }
+
       steps = if link.source == kind { @pass_up(link) } else { [link] }
       prove every step in steps { is_traced(kinds, order, done + 1, step) } by {
         if link.source == kind { parents_come_later(kinds, id, done, step) }
