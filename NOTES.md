@@ -4,6 +4,7 @@
 - **Can a kind have several handlers in one role?** The spec doesn't say. Two plugins may well hook the same kind, so all of them are kept, and the one that was added first counts as the more specific.
 - **Is a plan with no main handler an error?** The spec doesn't say. An event may have only listeners, so the plan comes back with an empty chain, and the caller decides.
 - **How far back should a clash trace an order that C3 chose?** The spec says only "the declarations that clash". It goes back to the kind whose parents left the order open, and names that as `:merged`. It doesn't name the ancestors that swayed the choice, such as `P(A)` and `Q(B)` when `X(P, Q)` gets A before B.
+- **Should a clash name as few declarations as it can?** The spec doesn't say. It names those of the first ring that the merge finds. So with `B(A)` and `C(B)`, refusing `D(A, C, B)` names both, though `D` clashes with `B(A)` alone. Trimming a clash would take another search for each declaration that it names.
 
 ## Rules that must always hold
 1. A kind comes before all of its ancestors, in its own order and in every descendant's.

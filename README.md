@@ -122,7 +122,8 @@ Every call ends, and none panics.
   handler.
 - Those about `declare_all` and `Hierarchy.of` use Stet's model of Maps. So after a refused batch,
   the hash table that no code can see may differ.
-- They don't say that a clash is the smallest, and a `:merged` demand isn't traced any further.
+- A clash isn't always the smallest. Its ring is real, but fewer of its declarations may make
+  another. A `:merged` demand doesn't name the ancestors that swayed C3's choice.
 
 The package says `must not panic`, so `stet add` and your first `stet prove` each spend some seconds
 proving that again. `stet add` still counts two loops that "may not terminate", since they're in a
@@ -135,8 +136,9 @@ your whole program, since that doesn't use the package's proofs.
 - That the rule of choice above is what others mean by C3. Orders are compared with a textbook
   version, and with Python's on 40,000 random declarations.
 - The words of each message, and the name in an `UnknownKind`.
-- Which problem is reported if there are several, and that parents which are listed far apart make
-  one demand.
+- Which problem is reported if there are several.
+- That if declarations ask for a parent's order of two kinds, a clash traces it to as few of them as
+  it can. So parents that are listed far apart make one demand.
 - That `declarations()` is in the order in which they were accepted.
 - Handlers of other types, such as texts and functions.
 - That the package can be added to another project and released there. After you change a proof, run
@@ -147,4 +149,6 @@ your whole program, since that doesn't use the package's proofs.
 There are no limits. Each kind stores its whole order, so memory grows with the number of kinds times
 their ancestors. [test/large.stet](test/large.stet) runs a tree of 200,000 kinds with a plan for each,
 a chain 5,000 deep and a kind with 5,000 parents. Each takes under a second, and about 100 MB at most.
+Declaring a kind takes time in proportion to its parents times its ancestors, so one with 40,000
+parents takes a few seconds.
 Plans aren't cached, so keep one that you use often. It won't include handlers that are added later.
