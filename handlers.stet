@@ -4,8 +4,8 @@ part of lineage
 
 pub type Role = wrapper | before | main | after
 
-// A handler, and the kind that it was added to.
-pub data Step<Handler: Owned + Copy> { kind: Text, handler: Handler }
+// A handler, the kind that it was added to, and its name if it has one.
+pub data Step<Handler: Owned + Copy> { kind: Text, handler: Handler, name: Text? = none }
 
 // What to call for a value of one kind. Each list is in calling order.
 pub data Plan<Handler: Owned + Copy> {
@@ -19,12 +19,33 @@ pub data Plan<Handler: Owned + Copy> {
   after: List<Step<Handler>>,
 }
 
+// Why a named handler was refused.
+pub type HandlerRefusal =
+  | unknown_kind(kind: Text, name: Text)
+  | name_taken(kind: Text, role: Role, name: Text)
+
+HandlerRefusal is Shown {
+  fn text(self) -> Text {
+    match self {
+      :unknown_kind(kind, name) => "can't add the handler {name}: {UnknownKind { kind }}"
+      :name_taken(kind, role, name) =>
+        "can't add the {role.name} handler {name} to {kind}: that name is taken"
+    }
+  }
+}
+
 type Registration<Handler: Owned + Copy> { role: Role, handler: Handler }
+
+// One kind's handlers, oldest first. A role has no lineup until it's given a named handler.
+type Roster<Handler: Owned + Copy> {
+  registrations: List<Registration<Handler>> = [],
+  lineups: Map<Role, Lineup> = Map(),
+}
 
 // The handlers of one operation, such as "render" or "save". A handler is any value that says what
 // to do, such as a case of your own variant or a named function. Kinds are kept by name, so several
 // operations can share a Hierarchy, and it can go on growing.
-pub type Handlers<Handler: Owned + Copy> { by_kind: Map<Text, List<Registration<Handler>>> }
+pub type Handlers<Handler: Owned + Copy> { by_kind: Map<Text, Roster<Handler>> }
 
 pub fn Handlers.new() -> Handlers<Handler> {
   claim every kind: Text, role: Role { result.added_to(kind, role).is_empty() }
@@ -51,7 +72,25 @@ pub fn Handlers.add(edit self, kinds: Hierarchy, kind: Str, role: Role, take han
   }
 
   if not kinds.has(kind) { fail UnknownKind { kind } }
-  @by_kind.get_or_insert(kind, []).push(Registration { role, handler })
+  @by_kind.get_or_insert(kind, Roster {}).registrations.push(Registration { role, handler })
+}
+
+// Adds a handler under a name that no other has on that kind and in that role.
+pub fn Handlers.add_named(
+  edit self,
+  kinds: Hierarchy,
+  kind: Str,
+  role: Role,
+  name: Str,
+  take handler: Handler,
+) fails HandlerRefusal {
+  if not kinds.has(kind) { fail :unknown_kind(kind, name) }
+  edit roster = @by_kind.get_or_insert(kind, Roster {})
+  older = roster.registrations.count(registration => registration.role == role)
+  edit lineup = roster.lineups.get_or_insert(role, Lineup.new())
+  if lineup.find(name) is not none { fail :name_taken(kind, role, name) }
+  lineup.add(older, Tag { name })
+  roster.registrations.push(Registration { role, handler })
 }
 
 // Returns copies of the handlers that apply to a value of this kind.
@@ -65,11 +104,13 @@ pub fn Handlers.plan(self, kinds: Hierarchy, kind: Str) -> Plan<Handler> fails U
   }
 
   order = kinds.order(kind)
+  var after = @along(order, :after)
+  after.reverse()
   Plan {
     wrappers: @along(order, :wrapper),
     before: @along(order, :before),
     main: @along(order, :main),
-    after: @along(order, :after).reversed(),
+    after,
   }
 }
 
@@ -77,10 +118,13 @@ pub fn Handlers.plan(self, kinds: Hierarchy, kind: Str) -> Plan<Handler> fails U
 pub fn Handlers.added_to(self, kind: Str, role: Role) -> List<Step<Handler>> {
   claim every step in result { step.kind == kind }
 
-  registrations = @by_kind.get(kind) else return []
-  registrations
+  roster = @by_kind.get(kind) else return []
+  steps = roster.registrations
     .filter(registration => registration.role == role)
     .map(registration => Step { kind, handler: registration.handler })
+
+  lineup = roster.lineups.get(role) else return steps
+  List.filled_by(steps.size, number => Step { ..steps[number], name: lineup.name_of(number) })
 }
 
 fn Handlers.along(self, order: [Text], role: Role) -> List<Step<Handler>> {

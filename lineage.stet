@@ -21,6 +21,7 @@ import ./c3 {
   Link, could_come_next, has_no_repeats, is_before, is_c3_merge, is_first_choice, is_path, is_ring,
   keeps, never_reverses,
 }
+import ./lineups { Lineup, Tag }
 
 // A kind and its parents. A parent that's listed earlier takes precedence.
 pub data Declaration { kind: Text, parents: List<Text> = [] }

@@ -1,6 +1,6 @@
-// Builds the hierarchies that the tests share.
+// Builds the hierarchies that the tests share, and reads their plans.
 
-import lineage { Declaration, Hierarchy }
+import lineage { Declaration, Hierarchy, Step }
 import random
 
 // Reads declarations such as "A; B A; C B A", where each is a kind and then its parents.
@@ -24,3 +24,10 @@ pub fn random_declaration(edit rng: random.Rng, kind: Str, earlier: [Text]) -> D
   parents.truncate(rng.below(5))
   Declaration { kind, parents }
 }
+
+pub fn document_kinds() -> Hierarchy {
+  hierarchy("Node; Quote Node; Link Node; Citation Quote Link")
+}
+
+// Lists the steps' names, with "-" for a step that has none.
+pub fn names(steps: [Step<Int>]) -> Text { steps.map(step => copy step.name else "-").join(" ") }

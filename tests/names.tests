@@ -1,0 +1,45 @@
+import lineage { Handlers, Role, Step }
+import ./samples { document_kinds, names }
+
+test "a step tells its handler's name, if it has one" {
+  kinds = document_kinds()
+  var handlers = Handlers<Int>.new()
+  handlers.add(kinds, "Node", :main, 1)
+  handlers.add_named(kinds, "Node", :main, "core", 2)
+  handlers.add_named(kinds, "Node", :main, "", 3)
+  handlers.add(kinds, "Node", :main, 4)
+  expect handlers.plan(kinds, "Link").main == [
+    Step { kind: "Node", handler: 1 },
+    Step { kind: "Node", handler: 2, name: "core" },
+    Step { kind: "Node", handler: 3, name: "" },
+    Step { kind: "Node", handler: 4 },
+  ]
+}
+
+test "a name is unique within one kind and role" {
+  kinds = document_kinds()
+  var handlers = Handlers<Int>.new()
+  for role in Role.all {
+    for kind in ["Node", "Link"] {
+      handlers.add_named(kinds, kind, role, "spell", 1)
+      expect handlers.add_named(kinds, kind, role, "spell", 2) fails :name_taken(_, _, "spell")
+    }
+  }
+
+  handlers.add_named(kinds, "Node", :main, "Spell", 3)
+  expect names(handlers.plan(kinds, "Citation").main) == "spell spell Spell"
+}
+
+fn refusal(edit handlers: Handlers<Int>, kind: Str, name: Str) -> Text {
+  handlers.add_named(document_kinds(), kind, :before, name, 0) catch refusal { return "{refusal}" }
+  "accepted"
+}
+
+test "a refusal prints as a message" {
+  var handlers = Handlers<Int>.new()
+  expect refusal(edit handlers, "Nobody", "p")
+    == "can't add the handler p: the kind Nobody isn't declared"
+  expect refusal(edit handlers, "Node", "p") == "accepted"
+  expect refusal(edit handlers, "Node", "p")
+    == "can't add the before handler p to Node: that name is taken"
+}
