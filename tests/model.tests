@@ -1,4 +1,5 @@
-// A slow, plain C3, written from the method's definition. It calls nothing of the package's.
+// A slow, plain C3 and a slow sort, written from their definitions. They call nothing of the
+// package's.
 
 // Takes the first head that's in no list's tail, removes it from every list, and repeats.
 pub fn merge<T: Equal + Copy + Owned>(lists: [List<T>]) -> List<T>? {
@@ -85,4 +86,21 @@ pub fn is_possible(parents_of: Map<Text, List<Text>>) -> Bool {
   parents_of.all((_, parents) => parents.all(parent => parents_of.has(parent)))
     and not parents_of.any((kind, _) => is_on_cycle(parents_of, kind))
     and parents_of.all((kind, _) => order(parents_of, kind) is not none)
+}
+
+// Tries every order of the numbers below `size` that has each pair's first ahead of its second. The
+// best has 0 as far ahead as it can be, then 1, and so on.
+pub fn best_order(size: Size, pairs: [(Int, Int)]) -> List<Int>? {
+  var orders: List<List<Int>> = [[]]
+  for item in 0..size {
+    orders = orders
+      .flat_map(order => List.filled_by(item + 1, at => order[..at] + [item] + order[at..]))
+      .filter(order => {
+        pairs.all(((a, b)) => a > item or b > item or is_before(order, a, b))
+      })
+  }
+
+  copy orders.min_by(
+    order => List.filled_by(size, item => order.find(item) else panic("it's there"))
+  )
 }
