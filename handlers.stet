@@ -19,10 +19,14 @@ pub data Plan<Handler: Owned + Copy> {
   after: List<Step<Handler>>,
 }
 
-// Why a named handler was refused.
+pub type Wish = lineups.Wish
+
+// Why a named handler was refused. In a ring, each wish's `second` is the next one's `first`, and
+// the last leads back to the first, so no order can meet them all.
 pub type HandlerRefusal =
   | unknown_kind(kind: Text, name: Text)
   | name_taken(kind: Text, role: Role, name: Text)
+  | wishes_clash(kind: Text, role: Role, name: Text, ring: List<Wish>)
 
 HandlerRefusal is Shown {
   fn text(self) -> Text {
@@ -30,6 +34,10 @@ HandlerRefusal is Shown {
       :unknown_kind(kind, name) => "can't add the handler {name}: {UnknownKind { kind }}"
       :name_taken(kind, role, name) =>
         "can't add the {role.name} handler {name} to {kind}: that name is taken"
+      :wishes_clash(kind, role, name, ring) => {
+        wishes = ring.map(wish => "{wish}").join("; ")
+        "can't add the {role.name} handler {name} to {kind}: {wishes}"
+      }
     }
   }
 }
@@ -75,7 +83,9 @@ pub fn Handlers.add(edit self, kinds: Hierarchy, kind: Str, role: Role, take han
   @by_kind.get_or_insert(kind, Roster {}).registrations.push(Registration { role, handler })
 }
 
-// Adds a handler under a name that no other has on that kind and in that role.
+// Adds a handler under a name that no other has on that kind and in that role. It stands ahead
+// of those there that are named in `ahead_of`, and behind those in `behind`, whenever they're
+// added. Ahead means more specific. A refusal changes nothing.
 pub fn Handlers.add_named(
   edit self,
   kinds: Hierarchy,
@@ -83,13 +93,18 @@ pub fn Handlers.add_named(
   role: Role,
   name: Str,
   take handler: Handler,
+  ahead_of: [Text] = [],
+  behind: [Text] = [],
 ) fails HandlerRefusal {
   if not kinds.has(kind) { fail :unknown_kind(kind, name) }
   edit roster = @by_kind.get_or_insert(kind, Roster {})
   older = roster.registrations.count(registration => registration.role == role)
   edit lineup = roster.lineups.get_or_insert(role, Lineup.new())
   if lineup.find(name) is not none { fail :name_taken(kind, role, name) }
-  lineup.add(older, Tag { name })
+  lineup.add(older, Tag { name, ahead_of, behind }) catch ring {
+    fail :wishes_clash(kind, role, name, ring.wishes)
+  }
+
   roster.registrations.push(Registration { role, handler })
 }
 
@@ -114,7 +129,7 @@ pub fn Handlers.plan(self, kinds: Hierarchy, kind: Str) -> Plan<Handler> fails U
   }
 }
 
-// Returns the handlers that were added to this very kind in a role, oldest first.
+// Returns the handlers that were added to this very kind in a role, most specific first.
 pub fn Handlers.added_to(self, kind: Str, role: Role) -> List<Step<Handler>> {
   claim every step in result { step.kind == kind }
 
@@ -124,7 +139,10 @@ pub fn Handlers.added_to(self, kind: Str, role: Role) -> List<Step<Handler>> {
     .map(registration => Step { kind, handler: registration.handler })
 
   lineup = roster.lineups.get(role) else return steps
-  List.filled_by(steps.size, number => Step { ..steps[number], name: lineup.name_of(number) })
+  List.filled_by(steps.size, place => {
+    number = lineup.number_at(place)
+    Step { ..steps[number], name: lineup.name_of(number) }
+  })
 }
 
 fn Handlers.along(self, order: [Text], role: Role) -> List<Step<Handler>> {

@@ -30,8 +30,11 @@ test "a name is unique within one kind and role" {
   expect names(handlers.plan(kinds, "Citation").main) == "spell spell Spell"
 }
 
-fn refusal(edit handlers: Handlers<Int>, kind: Str, name: Str) -> Text {
-  handlers.add_named(document_kinds(), kind, :before, name, 0) catch refusal { return "{refusal}" }
+fn refusal(edit handlers: Handlers<Int>, kind: Str, name: Str, behind: [Text] = []) -> Text {
+  handlers.add_named(document_kinds(), kind, :before, name, 0, behind: behind) catch refusal {
+    return "{refusal}"
+  }
+
   "accepted"
 }
 
@@ -39,7 +42,9 @@ test "a refusal prints as a message" {
   var handlers = Handlers<Int>.new()
   expect refusal(edit handlers, "Nobody", "p")
     == "can't add the handler p: the kind Nobody isn't declared"
-  expect refusal(edit handlers, "Node", "p") == "accepted"
+  expect refusal(edit handlers, "Node", "p", ["q"]) == "accepted"
   expect refusal(edit handlers, "Node", "p")
     == "can't add the before handler p to Node: that name is taken"
+  expect refusal(edit handlers, "Node", "q", ["p"])
+    == "can't add the before handler q to Node: p puts q ahead of p; q puts p ahead of q"
 }
