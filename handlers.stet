@@ -108,6 +108,23 @@ pub fn Handlers.add_named(
   roster.registrations.push(Registration { role, handler })
 }
 
+// Removes a named handler and its wishes, and returns how many went, which is 0 or 1. Others'
+// wishes about it stay.
+pub fn Handlers.remove(edit self, kind: Str, role: Role, name: Str) -> ignorable Int {
+  edit roster = @by_kind.get(kind) else return 0
+  roster.remove(role, name)
+}
+
+// Removes the handlers with this name from every kind and role, and returns how many went.
+pub fn Handlers.remove_all(edit self, name: Str) -> ignorable Int {
+  var removed = 0
+  for _, edit roster in @by_kind {
+    for role in Role.all { removed += roster.remove(role, name) }
+  }
+
+  removed
+}
+
 // Returns copies of the handlers that apply to a value of this kind.
 pub fn Handlers.plan(self, kinds: Hierarchy, kind: Str) -> Plan<Handler> fails UnknownKind {
   claim fails == not kinds.has(kind)
@@ -161,6 +178,30 @@ fn Handlers.along(self, order: [Text], role: Role) -> List<Step<Handler>> {
   }
 
   steps
+}
+
+fn Roster.remove(edit self, role: Role, name: Str) -> Int {
+  edit lineup = @lineups.get(role) else return 0
+  number = lineup.find(name) else return 0
+  lineup.remove(number)
+  @registrations.remove(index_of(@registrations, role, number))
+  1
+}
+
+// Finds the registration that has `number` older ones in its role.
+fn index_of<Handler: Owned + Copy>(
+  registrations: [Registration<Handler>],
+  role: Role,
+  number: Int,
+) -> Int {
+  var older = 0
+  for index, registration in registrations {
+    if registration.role != role { continue }
+    if older == number { return index }
+    older += 1
+  }
+
+  panic("a lineup only has handlers that are registered")
 }
 
 // Each kind in the order has just the handlers that were added to it, no other kind has any, and a

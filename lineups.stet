@@ -51,6 +51,15 @@ pub fn Lineup.add(edit self, number: Size, take tag: Tag) fails Ring {
   }
 }
 
+// Each newer handler's number goes down by one.
+pub fn Lineup.remove(edit self, number: Int) {
+  proved require 0 <= number < @tags.size
+
+  // Others may have been hurried along for this one's sake, so the rest are sorted afresh.
+  @tags.remove(number)
+  @order = arrange(@tags) catch _ { panic("fewer wishes can't clash") }
+}
+
 // These wishes could never be met, so they don't wait for the other handler to arrive.
 fn Tag.refuse_if_contradictory(self) fails Ring {
   if @ahead_of.has(@name) or @behind.has(@name) {

@@ -64,6 +64,13 @@ test "a wish about a name that isn't there waits for it" {
   expect names(handlers.plan(kinds, "Node").wrappers) == "log cache"
   handlers.add_named(kinds, "Node", :wrapper, "auth", 0)
   expect names(handlers.plan(kinds, "Node").wrappers) == "cache auth log"
+
+  // The others' wishes outlast it.
+  expect handlers.remove("Node", :wrapper, "auth") == 1
+  expect names(handlers.plan(kinds, "Node").wrappers) == "log cache"
+  expect handlers.remove("Node", :wrapper, "auth") == 0
+  handlers.add_named(kinds, "Node", :wrapper, "auth", 0)
+  expect names(handlers.plan(kinds, "Node").wrappers) == "cache auth log"
 }
 
 test "a ring is refused with just its own wishes, on just that kind and in that role" {
@@ -76,6 +83,10 @@ test "a ring is refused with just its own wishes, on just that kind and in that 
   expect names(handlers.plan(kinds, "Node").before) == "x a b"
   handlers.add_named(kinds, "Link", :before, "c", 0, ahead_of: ["a"])
   handlers.add_named(kinds, "Node", :after, "c", 0, ahead_of: ["a"])
+
+  handlers.remove("Node", :before, "b")
+  handlers.add_named(kinds, "Node", :before, "c", 0, ahead_of: ["a"])
+  expect names(handlers.plan(kinds, "Node").before) == "x c a"
 }
 
 test "wishes that could never be met are refused at once, after the other checks" {
