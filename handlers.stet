@@ -42,6 +42,12 @@ HandlerRefusal is Shown {
   }
 }
 
+pub data UnknownHandler { kind: Text, role: Role, name: Text }
+
+UnknownHandler is Shown {
+  fn text(self) -> Text { "the kind {@kind} has no {@role.name} handler named {@name}" }
+}
+
 type Registration<Handler: Owned + Copy> { role: Role, handler: Handler }
 
 // One kind's handlers, oldest first. A role has no lineup until it's given a named handler.
@@ -125,6 +131,14 @@ pub fn Handlers.remove_all(edit self, name: Str) -> ignorable Int {
   removed
 }
 
+// Gives a named handler another value. It keeps its wishes, and its place in ties.
+pub fn Handlers.replace(edit self, kind: Str, role: Role, name: Str, take handler: Handler)
+    fails UnknownHandler {
+  edit roster = @by_kind.get(kind) else fail UnknownHandler { kind, role, name }
+  number = roster.find(role, name) else fail UnknownHandler { kind, role, name }
+  roster.registrations[index_of(roster.registrations, role, number)].handler = handler
+}
+
 // Returns copies of the handlers that apply to a value of this kind.
 pub fn Handlers.plan(self, kinds: Hierarchy, kind: Str) -> Plan<Handler> fails UnknownKind {
   claim fails == not kinds.has(kind)
@@ -180,10 +194,15 @@ fn Handlers.along(self, order: [Text], role: Role) -> List<Step<Handler>> {
   steps
 }
 
+// Returns the named handler's number in its role's lineup.
+fn Roster.find(self, role: Role, name: Str) -> Int? {
+  lineup = try @lineups.get(role)
+  lineup.find(name)
+}
+
 fn Roster.remove(edit self, role: Role, name: Str) -> Int {
-  edit lineup = @lineups.get(role) else return 0
-  number = lineup.find(name) else return 0
-  lineup.remove(number)
+  number = @find(role, name) else return 0
+  @lineups[role].remove(number)
   @registrations.remove(index_of(@registrations, role, number))
   1
 }

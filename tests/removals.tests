@@ -1,4 +1,4 @@
-import lineage { Handlers }
+import lineage { Handlers, UnknownHandler }
 import ./samples { document_kinds, names }
 
 const kinds = document_kinds()
@@ -29,7 +29,7 @@ test "a removal takes just the handler on that kind and in that role" {
   expect (plan.before + plan.main).map(step => step.handler) == [1, 3]
 }
 
-test "a plugin's handlers can all be taken out by their name" {
+test "a handler's value can be replaced, and a plugin's can all be taken out by their name" {
   var handlers = Handlers<Int>.new()
   handlers.add_named(kinds, "Node", :main, "core", 1)
   handlers.add_named(kinds, "Node", :main, "other", 2)
@@ -37,8 +37,21 @@ test "a plugin's handlers can all be taken out by their name" {
   handlers.add_named(kinds, "Link", :before, "spell", 3)
   handlers.add_named(kinds, "Node", :main, "spell", 3, ahead_of: ["core"])
 
+  handlers.replace("Node", :main, "core", 9)
+  expect handlers.plan(kinds, "Citation").main.map(step => step.handler) == [3, 9, 2]
+  expect handlers.replace("Link", :main, "core", 9) fails UnknownHandler {
+    kind: "Link",
+    role: :main,
+    name: "core",
+  }
+
   expect handlers.remove_all("spell") == 3
   plan = handlers.plan(kinds, "Citation")
-  expect plan.before.is_empty() and plan.main.map(step => step.handler) == [1, 2]
+  expect plan.before.is_empty() and plan.main.map(step => step.handler) == [9, 2]
   expect handlers.remove_all("spell") == 0
+}
+
+test "a missing handler prints as a message" {
+  missing = UnknownHandler { kind: "Link", role: :main, name: "core" }
+  expect "{missing}" == "the kind Link has no main handler named core"
 }
