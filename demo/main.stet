@@ -7,6 +7,7 @@ type Handler =
   | surround(Text)  // Puts this text on both sides of what it wraps.
   | mark(Text)  // Writes some fixed text.
   | content  // Writes the part's text.
+  | capitals  // Writes the part's text in capitals.
   | link_if_url  // Writes a link, or falls back on the next main handler if the text isn't a URL.
 
 fn document_kinds() -> Hierarchy {
@@ -20,15 +21,21 @@ fn document_kinds() -> Hierarchy {
 
 fn renderers(kinds: Hierarchy) -> Handlers<Handler> {
   var handlers = Handlers<Handler>.new()
-  handlers.add(kinds, "Node", :wrapper, :surround("_"))
+  handlers.add_named(kinds, "Node", :wrapper, "core", :surround("_"))
   handlers.add(kinds, "Node", :before, :mark("("))
-  handlers.add(kinds, "Node", :main, :content)
+  handlers.add_named(kinds, "Node", :main, "core", :content)
   handlers.add(kinds, "Node", :after, :mark(")"))
   handlers.add(kinds, "Quote", :before, :mark("“"))
   handlers.add(kinds, "Quote", :after, :mark("”"))
   handlers.add(kinds, "Link", :main, :link_if_url)
   handlers.add(kinds, "Citation", :wrapper, :surround("**"))
   handlers
+}
+
+// It loads after the core, but overrides its main handler and gets outside its wrapper.
+fn load_shout_plugin(edit handlers: Handlers<Handler>, kinds: Hierarchy) {
+  handlers.add_named(kinds, "Node", :main, "shout", :capitals, ahead_of: ["core"])
+  handlers.add_named(kinds, "Node", :wrapper, "shout", :surround("!"), ahead_of: ["core"])
 }
 
 // Runs the plan from the wrapper at `depth` inward.
@@ -58,6 +65,7 @@ fn call(handler: Handler, text: Str, next: fn() -> Text) -> Text {
     :surround(edge) => "{edge}{next()}{edge}"
     :mark(mark) => mark
     :content => text
+    :capitals => text.upper_ascii()
     :link_if_url => if text.starts_with("https://") { "[source]({text})" } else { next() }
   }
 }
@@ -66,9 +74,15 @@ fn main() {
   var kinds = document_kinds()
   Console.print(kinds.order("Citation").join(" > "))
 
-  plan = renderers(kinds).plan(kinds, "Citation")
+  var handlers = renderers(kinds)
+  plan = handlers.plan(kinds, "Citation")
   Console.print(render(plan, "Less is more"))
   Console.print(render(plan, "https://example.com"))
+
+  load_shout_plugin(edit handlers, kinds)
+  Console.print("With shout: {render(handlers.plan(kinds, "Citation"), "Less is more")}")
+  handlers.remove_all("shout")
+  Console.print("Without it: {render(handlers.plan(kinds, "Citation"), "Less is more")}")
 
   // One plugin puts Link before Quote, so another can't combine its kind with Citation.
   kinds.declare("Bookmark", ["Link", "Quote"])
