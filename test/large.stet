@@ -1,4 +1,5 @@
-// Runs hierarchies that are far larger than real ones, in each shape that could be slow.
+// Runs hierarchies and handlers that are far larger than real ones, in each shape that could be
+// slow.
 
 import lineage { Declaration, Handlers, Hierarchy }
 
@@ -9,6 +10,9 @@ fn main() {
   timed("5,000 parents", () => wide(5_000))
   timed("5,000 parents, some related", () => wide_and_related(5_000))
   timed("a choice that's inherited 5,000 times", () => inherited_choice(5_000))
+  timed("2,000 handlers, each ahead of the last", () => chain_of_wishes(2_000))
+  timed("a plugin on 200,000 kinds", () => plugin_everywhere(200_000))
+  timed("10 named handlers among 200,000", () => few_named(200_000))
 }
 
 fn timed<E>(name: Str, run: fn() fails E) {
@@ -97,4 +101,47 @@ fn inherited_choice(size: Size) {
   }
 
   check(false)
+}
+
+fn chain_of_wishes(size: Size) {
+  start = Clock.monotonic()
+  kinds = numbered(4, i => if i == 3 { [1, 2] } else { [0] })
+  var handlers = Handlers<Int>.new()
+  handlers.add_named(kinds, "0", :main, "h1", 1)
+  for i in 2..=size {
+    handlers.add_named(kinds, "0", :main, "h{i}", i, ahead_of: ["h{i - 1}"])
+  }
+
+  main_chain = handlers.plan(kinds, "3").main
+  check(main_chain.map(step => step.handler) == List.filled_by(size, i => size - i))
+  handlers.add_named(kinds, "0", :main, "z", 0, ["h{size}"], ["h1"]) catch refusal {
+    check(refusal is :wishes_clash(_, _, _, ring) and ring.size == size + 1)
+    return check(Clock.monotonic() - start < 10s)
+  }
+
+  check(false)
+}
+
+fn plugin_everywhere(size: Size) {
+  kinds = numbered(size, _ => [0])
+  var handlers = Handlers<Int>.new()
+  for i in 0..size { handlers.add_named(kinds, "{i}", :before, "plugin", i) }
+  check(handlers.remove_all("plugin") == size and handlers.plan(kinds, "1").before.is_empty())
+}
+
+// Each named handler is ahead of the one before, so they all gather where the first one was added.
+fn few_named(size: Size) {
+  kinds = numbered(1, _ => [])
+  gap = size / 10
+  var handlers = Handlers<Int>.new()
+  for i in 0..size {
+    if i % gap == 0 {
+      handlers.add_named(kinds, "0", :main, "{i}", i, ahead_of: ["{i - gap}"])
+    } else {
+      handlers.add(kinds, "0", :main, i)
+    }
+  }
+
+  main_chain = handlers.plan(kinds, "0").main.map(step => step.handler)
+  check(main_chain[..10] == List.filled_by(10, i => (9 - i) * gap) and main_chain[10..].is_sorted())
 }
