@@ -48,26 +48,23 @@ UnknownHandler is Shown {
   fn text(self) -> Text { "the kind {@kind} has no {@role.name} handler named {@name}" }
 }
 
-type Registration<Handler: Owned + Copy> { role: Role, handler: Handler }
-
-// One kind's handlers, oldest first. A role has no lineup until it's given a named handler.
-type Roster<Handler: Owned + Copy> {
-  registrations: List<Registration<Handler>> = [],
-  lineups: Map<Role, Lineup> = Map(),
-}
+// One kind's handlers in one role, oldest first. It has no lineup until one of them has a name.
+type Slot<Handler: Owned + Copy> { handlers: List<Handler> = [], lineup: Box<Lineup>? = none }
+  claim if @lineup is some(lineup) { lineup.tags.size <= @handlers.size }
 
 // The handlers of one operation, such as "render" or "save". A handler is any value that says what
 // to do, such as a case of your own variant or a named function. Kinds are kept by name, so several
-// operations can share a Hierarchy, and it can go on growing.
-pub type Handlers<Handler: Owned + Copy> { by_kind: Map<Text, Roster<Handler>> }
+// operations can share a Hierarchy, and it can go on growing. Each kind has a slot for each role.
+pub type Handlers<Handler: Owned + Copy> { by_kind: Map<Text, [Slot<Handler>; 4]> }
 
 pub fn Handlers.new() -> Handlers<Handler> {
   claim every kind: Text, role: Role { result.added_to(kind, role).is_empty() }
+  claim every kind: Text, role: Role { result.entries(kind, role).is_empty() }
 
   Handlers { by_kind: Map() }
 }
 
-// Adds a handler to a kind. If the kind has others in that role, they stay, and count as more
+// Adds a handler with no name. If the kind has others in that role, they stay, and count as more
 // specific. The kind has to be declared, since a handler on a misspelled one would never run.
 pub fn Handlers.add(edit self, kinds: Hierarchy, kind: Str, role: Role, take handler: Handler)
     fails UnknownKind {
@@ -85,8 +82,16 @@ pub fn Handlers.add(edit self, kinds: Hierarchy, kind: Str, role: Role, take han
       or identical(@added_to(other, other_role), (old self).added_to(other, other_role))
   }
 
+  claim @agrees_elsewhere(old self, kind, role)
+  claim if succeeds {
+    identical(
+      @entries(kind, role),
+      (old self).entries(kind, role) + [Entry { handler: old handler, tag: none }],
+    )
+  }
+
   if not kinds.has(kind) { fail UnknownKind { kind } }
-  @by_kind.get_or_insert(kind, Roster {}).registrations.push(Registration { role, handler })
+  @slot(kind, role).handlers.push(handler)
 }
 
 // Adds a handler under a name that no other has on that kind and in that role. It stands ahead
@@ -102,30 +107,83 @@ pub fn Handlers.add_named(
   ahead_of: [Text] = [],
   behind: [Text] = [],
 ) fails HandlerRefusal {
-  if not kinds.has(kind) { fail :unknown_kind(kind, name) }
-  edit roster = @by_kind.get_or_insert(kind, Roster {})
-  older = roster.registrations.count(registration => registration.role == role)
-  edit lineup = roster.lineups.get_or_insert(role, Lineup.new())
-  if lineup.find(name) is not none { fail :name_taken(kind, role, name) }
-  lineup.add(older, Tag { name, ahead_of, behind }) catch ring {
-    fail :wishes_clash(kind, role, name, ring.wishes)
+  spec tag = Tag { name, ahead_of, behind }
+  spec earlier = (old self).entries(kind, role)
+  spec tags = tags_of(earlier)
+
+  claim @agrees_elsewhere(old self, kind, role)
+  claim identical(
+    @entries(kind, role),
+    if fails { earlier } else { earlier + [Entry { handler: old handler, tag }] },
+  )
+
+  claim if succeeds {
+    kinds.has(kind) and not has_name(tags, name) and not tag.is_contradictory()
   }
 
-  roster.registrations.push(Registration { role, handler })
+  // A refusal is for the first reason that applies, and what it says is true.
+  claim if fails refusal {
+    if not kinds.has(kind) {
+      refusal == :unknown_kind(kind, name)
+    } else if has_name(tags, name) {
+      refusal == :name_taken(kind, role, name)
+    } else {
+      refusal is :wishes_clash(_, _, _, ring)
+        and refusal == :wishes_clash(kind, role, name, ring)
+        and (tag.clashes_alone(ring) or is_ring_among(ring, tags + [tag]))
+    }
+  }
+
+  // Wishes that can all be met are never refused.
+  claim if fails and kinds.has(kind) and not has_name(tags, name) {
+    tag.is_contradictory() or not can_be_met(tags + [tag])
+  }
+
+  if not kinds.has(kind) { fail :unknown_kind(kind, name) }
+  edit slot = @slot(kind, role)
+  prove identical(slot.entries(), earlier)
+  proof slot.finds_by_name(name)
+  if slot.find(name) is not none { fail :name_taken(kind, role, name) }
+  slot.add(Tag { name, ahead_of, behind }, handler) catch ring {
+    fail :wishes_clash(kind, role, name, ring.wishes)
+  }
 }
 
 // Removes a named handler and its wishes, and returns how many went, which is 0 or 1. Others'
 // wishes about it stay.
 pub fn Handlers.remove(edit self, kind: Str, role: Role, name: Str) -> ignorable Int {
-  edit roster = @by_kind.get(kind) else return 0
-  roster.remove(role, name)
+  claim result == Int(has_name(tags_of((old self).entries(kind, role)), name))
+  claim identical(@entries(kind, role), all_but((old self).entries(kind, role), name))
+  claim @agrees_elsewhere(old self, kind, role)
+
+  edit slots = @by_kind.get(kind) else return 0
+  slots[Int(role)].remove(name)
 }
 
 // Removes the handlers with this name from every kind and role, and returns how many went.
 pub fn Handlers.remove_all(edit self, name: Str) -> ignorable Int {
+  claim result == (old self).count_named(name)
+  claim every kind: Text, role: Role {
+    identical(@entries(kind, role), all_but((old self).entries(kind, role), name))
+  }
+
   var removed = 0
-  for _, edit roster in @by_kind {
-    for role in Role.all { removed += roster.remove(role, name) }
+  for at in 0..@by_kind.size {
+    invariant 0 <= removed <= 4 * at and @by_kind.size == (old @by_kind).size
+    invariant @by_kind.keys() == (old @by_kind).keys()
+    invariant removed == (old @by_kind).values()[..at].sum(slots => count_named(slots, name))
+    invariant every i in at..@by_kind.size {
+      identical(@by_kind.value_at(i), (old @by_kind).value_at(i))
+    }
+
+    invariant every i in 0..at, role: Role {
+      identical(
+        @by_kind.value_at(i)[Int(role)].entries(),
+        all_but((old @by_kind).value_at(i)[Int(role)].entries(), name),
+      )
+    }
+
+    removed += remove_from_each(edit @by_kind.value_at(at), name)
   }
 
   removed
@@ -134,9 +192,25 @@ pub fn Handlers.remove_all(edit self, name: Str) -> ignorable Int {
 // Gives a named handler another value. It keeps its wishes, and its place in ties.
 pub fn Handlers.replace(edit self, kind: Str, role: Role, name: Str, take handler: Handler)
     fails UnknownHandler {
-  edit roster = @by_kind.get(kind) else fail UnknownHandler { kind, role, name }
-  number = roster.find(role, name) else fail UnknownHandler { kind, role, name }
-  roster.registrations[index_of(roster.registrations, role, number)].handler = handler
+  spec earlier = (old self).entries(kind, role)
+
+  claim fails == not has_name(tags_of(earlier), name)
+  claim if fails missing { missing == UnknownHandler { kind, role, name } }
+  claim @agrees_elsewhere(old self, kind, role)
+  claim identical(
+    @entries(kind, role),
+    earlier.map(entry => if entry.is_named(name) {
+      Entry { ..entry, handler: old handler }
+    } else {
+      entry
+    }),
+  )
+
+  edit slots = @by_kind.get(kind) else fail UnknownHandler { kind, role, name }
+  edit slot = slots[Int(role)]
+  proof slot.finds_by_name(name)
+  number = slot.find(name) else fail UnknownHandler { kind, role, name }
+  slot.handlers[number] = handler
 }
 
 // Returns copies of the handlers that apply to a value of this kind.
@@ -162,18 +236,55 @@ pub fn Handlers.plan(self, kinds: Hierarchy, kind: Str) -> Plan<Handler> fails U
 
 // Returns the handlers that were added to this very kind in a role, most specific first.
 pub fn Handlers.added_to(self, kind: Str, role: Role) -> List<Step<Handler>> {
+  spec entries = @entries(kind, role)
+  spec ranking = @ranking(kind, role)
+
   claim every step in result { step.kind == kind }
+  claim is_best_order(ranking, tags_of(entries)) and result.size == ranking.size by {
+    @ranking_is_best(kind, role)
+  }
 
-  roster = @by_kind.get(kind) else return []
-  steps = roster.registrations
-    .filter(registration => registration.role == role)
-    .map(registration => Step { kind, handler: registration.handler })
+  claim every place, step in result {
+    identical(step.handler, entries[ranking[place]].handler)
+      and step.name == entries[ranking[place]].tag?.name
+  }
 
-  lineup = roster.lineups.get(role) else return steps
-  List.filled_by(steps.size, place => {
-    number = lineup.number_at(place)
-    Step { ..steps[number], name: lineup.name_of(number) }
+  // No wish is broken.
+  claim every wish: Wish, i, first in result, j, second in result {
+    if is_made(tags_of(entries), wish) and first.name == wish.first and second.name == wish.second {
+      i < j
+    }
+  } by {
+    @ranking_is_best(kind, role)
+  }
+
+  slots = @by_kind.get(kind) else return []
+  slot = slots[Int(role)]
+  lineup = slot.lineup else return slot.handlers.map(handler => Step { kind, handler })
+  List.filled_by(slot.handlers.size, place => {
+    number = in_range(lineup.number_at(place), slot.handlers.size)
+    Step { kind, handler: slot.handlers[number], name: lineup.name_of(number) }
   })
+}
+
+// A kind's list depends only on the handlers that are there, and not on any that were removed or
+// refused.
+pub proof fn Handlers.same_entries_same_list(
+  self,
+  other: Handlers<Handler>,
+  kind: Str,
+  role: Role,
+) {
+  require identical(@entries(kind, role), other.entries(kind, role))
+  claim identical(@added_to(kind, role), other.added_to(kind, role))
+
+  @ranking_is_best(kind, role)
+  other.ranking_is_best(kind, role)
+  lineups.only_one_best_order(
+    tags_of(@entries(kind, role)),
+    @ranking(kind, role),
+    other.ranking(kind, role),
+  )
 }
 
 fn Handlers.along(self, order: [Text], role: Role) -> List<Step<Handler>> {
@@ -194,33 +305,138 @@ fn Handlers.along(self, order: [Text], role: Role) -> List<Step<Handler>> {
   steps
 }
 
-// Returns the named handler's number in its role's lineup.
-fn Roster.find(self, role: Role, name: Str) -> Int? {
-  lineup = try @lineups.get(role)
-  lineup.find(name)
+fn Handlers.slot(edit self, kind: Str, role: Role) -> edit Slot<Handler> {
+  @by_kind.get_or_insert_by(kind, () => [Slot {}, Slot {}, Slot {}, Slot {}])[Int(role)]
 }
 
-fn Roster.remove(edit self, role: Role, name: Str) -> Int {
-  number = @find(role, name) else return 0
-  @lineups[role].remove(number)
-  @registrations.remove(index_of(@registrations, role, number))
+fn Slot.find(self, name: Str) -> Int? {
+  claim if result is some(number) { 0 <= number < @handlers.size }
+
+  lineup = try @lineup
+  in_range(try lineup.find(name), @handlers.size)
+}
+
+fn Slot.add(edit self, take tag: Tag, take handler: Handler) fails Ring {
+  spec earlier = (old self).entries()
+  spec tags = tags_of(earlier) + [old tag]
+
+  proved require not has_name(@tags(), tag.name)
+  claim identical(
+    @entries(),
+    if fails { earlier } else { earlier + [Entry { handler: old handler, tag: old tag }] },
+  )
+
+  claim if succeeds { not (old tag).is_contradictory() }
+  claim if fails ring {
+    ((old tag).clashes_alone(ring.wishes) or is_ring_among(ring.wishes, tags))
+      and ((old tag).is_contradictory() or not can_be_met(tags))
+  } by {
+    prove tags_of(earlier) == lineups.padded((old self).tags(), earlier.size)
+  }
+
+  if @lineup is none { @lineup = Box.of(Lineup.new()) }
+  if edit @lineup is some(lineup) { lineup.add(@handlers.size, tag) }
+  @handlers.push(handler)
+}
+
+fn Slot.remove(edit self, name: Str) -> Int {
+  claim 0 <= result <= 1
+  claim result == Int(has_name(tags_of((old self).entries()), name))
+  claim identical(@entries(), all_but((old self).entries(), name))
+
+  proof @finds_by_name(name)
+  number = @find(name) else return 0
+  if edit @lineup is some(lineup) { lineup.remove(number) }
+  @handlers.remove(number)
+  prove identical(@entries(), (old self).entries().without(number))
+  proof all_but_one((old self).entries(), name, number)
   1
 }
 
-// Finds the registration that has `number` older ones in its role.
-fn index_of<Handler: Owned + Copy>(
-  registrations: [Registration<Handler>],
-  role: Role,
-  number: Int,
-) -> Int {
-  var older = 0
-  for index, registration in registrations {
-    if registration.role != role { continue }
-    if older == number { return index }
-    older += 1
+fn remove_from_each<Handler: Owned + Copy>(edit slots: [Slot<Handler>; 4], name: Str) -> Int {
+  claim 0 <= result <= 4
+  claim result == count_named(old slots, name)
+  claim every i, slot in slots {
+    identical(slot.entries(), all_but((old slots)[i].entries(), name))
   }
 
-  panic("a lineup only has handlers that are registered")
+  var removed = 0
+  for done in 0..4 {
+    invariant 0 <= removed <= done
+    invariant removed == count_named((old slots)[..done], name)
+    invariant every i in 0..done {
+      identical(slots[i].entries(), all_but((old slots)[i].entries(), name))
+    }
+
+    invariant every i in done..4 { identical(slots[i], (old slots)[i]) }
+
+    removed += slots[done].remove(name)
+  }
+
+  removed
+}
+
+// A user's release checks the indexes in generic code again for its own type of handler, and can't
+// use a Slot's claim to do so. It can use this test, whose panic is ruled out here once and for
+// all.
+fn in_range(number: Int, size: Int) -> Int {
+  proved require 0 <= number < size
+  claim 0 <= result < size and result == number
+
+  if number < 0 or number >= size { panic("a lineup only has its slot's handlers") }
+  number
+}
+
+// The claims above are written in terms of these definitions, which are never compiled.
+
+// A handler's name and its wishes.
+pub type Tag = lineups.Tag
+
+// A handler as it was added.
+pub spec data Entry<Handler: Owned + Copy> { handler: Handler, tag: Tag? }
+
+pub spec fn Entry.is_named(self, name: Str) -> Bool { @tag is some(tag) and tag.name == name }
+
+pub spec fn tags_of<Handler: Owned + Copy>(entries: [Entry<Handler>]) -> [Tag?] {
+  entries.map(entry => entry.tag)
+}
+
+pub spec fn all_but<Handler: Owned + Copy>(
+  entries: [Entry<Handler>],
+  name: Str,
+) -> [Entry<Handler>] {
+  entries.filter(entry => not entry.is_named(name))
+}
+
+// A kind's own handlers in a role, oldest first.
+pub spec fn Handlers.entries(self, kind: Str, role: Role) -> [Entry<Handler>] {
+  slots = @by_kind.get(kind) else return []
+  slots[Int(role)].entries()
+}
+
+// The positions of those entries, from most specific to least.
+pub spec fn Handlers.ranking(self, kind: Str, role: Role) -> [Int] {
+  slots = @by_kind.get(kind) else return []
+  size = slots[Int(role)].handlers.size
+  lineup = slots[Int(role)].lineup else return range_list(0, size)
+  lineup.order_up_to(size)
+}
+
+// How many kinds and roles have a handler with this name.
+pub spec fn Handlers.count_named(self, name: Str) -> Int {
+  @by_kind.values().sum(slots => count_named(slots, name))
+}
+
+pub spec fn Handlers.agrees_elsewhere(
+  self,
+  earlier: Handlers<Handler>,
+  kind: Str,
+  role: Role,
+) -> Bool {
+  every other: Text, other_role: Role {
+    (other == kind and other_role == role)
+      or identical(@entries(other, other_role), earlier.entries(other, other_role))
+  }
 }
 
 // Each kind in the order has just the handlers that were added to it, no other kind has any, and a

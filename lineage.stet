@@ -16,12 +16,13 @@ part proofs/naming
 part proofs/ordering
 part proofs/planning
 part proofs/refusing
+part proofs/registering
 
 import ./c3 {
   Link, could_come_next, has_no_repeats, is_before, is_c3_merge, is_first_choice, is_path, is_ring,
   keeps, never_reverses,
 }
-import ./lineups { Lineup, Tag }
+import ./lineups { Lineup, Ring, can_be_met, has_name, is_best_order, is_made, is_ring_among }
 
 // A kind and its parents. A parent that's listed earlier takes precedence.
 pub data Declaration { kind: Text, parents: List<Text> = [] }

@@ -1,0 +1,150 @@
+// The terms and lemmas that the proofs of a lineup use.
+
+part of lineups
+
+// It has the number of each name among the first `count` tags, and nothing else.
+spec fn is_index(numbers: Map<Str, Int>, tags: [Tag?], count: Int) -> Bool {
+  (every name, number in numbers { is_named(tags, number, name) }) and every number in 0..count {
+    if tag_at(tags, number) is some(tag) { numbers.get(tag.name) == number }
+  }
+}
+
+spec fn is_wished(tags: [Tag?], link: Link) -> Bool {
+  tag_at(tags, link.first) is some(a)
+    and tag_at(tags, link.second) is some(b)
+    and ((link.source == link.first and a.ahead_of.has(b.name))
+      or (link.source == link.second and b.behind.has(a.name)))
+}
+
+// There's a link for each wish that the first `count` handlers make about one that's there.
+spec fn has_links_of(links: [Link], tags: [Tag?], count: Int) -> Bool {
+  every source in 0..count, other in 0..tags.size {
+    if tag_at(tags, source) is some(a) and tag_at(tags, other) is some(b) {
+      (if a.ahead_of.has(b.name) { is_linked(links, source, other) })
+        and (if a.behind.has(b.name) { is_linked(links, other, source) })
+    }
+  }
+}
+
+spec fn stands_for(tags: [Tag?], wish: Wish, link: Link) -> Bool {
+  is_named(tags, link.first, wish.first)
+    and is_named(tags, link.second, wish.second)
+    and is_made(tags, wish)
+}
+
+spec fn place_of(order: [Int], tags: [Tag?], name: Str) -> Int {
+  order.find_where(number => is_named(tags, number, name)) else -1
+}
+
+proof fn more_links_keep_these(links: [Link], more: [Link]) {
+  require links.is_prefix_of(more)
+  claim every first: Int, second: Int {
+    if is_linked(links, first, second) { is_linked(more, first, second) }
+  }
+}
+
+proof fn naming_keeps_ring(ring: [Link], wishes: [Wish], tags: [Tag?]) {
+  require has_unique_names(tags), is_ring(ring), sorting.visits_each_once(ring)
+  require wishes.size == ring.size, every i, wish in wishes { stands_for(tags, wish, ring[i]) }
+  claim is_ring_among(wishes, tags)
+}
+
+proof fn ring_was_there_before(ring: [Wish], tags: [Tag?], removed: Int) {
+  require 0 <= removed < tags.size, is_ring_among(ring, tags.without(removed))
+  claim is_ring_among(ring, tags)
+
+  prove every number in 0..tags.size - 1 {
+    tag_at(tags.without(removed), number)
+      == tag_at(tags, if number < removed { number } else { number + 1 })
+  }
+}
+
+// Going round the ring, each name would be further back than the last.
+proof fn ring_has_no_order(ring: [Wish], tags: [Tag?], order: [Int]) {
+  require has_unique_names(tags), is_ring_among(ring, tags)
+  claim not meets_wishes(order, tags)
+
+  if meets_wishes(order, tags) { ring_leads_back(ring, tags, order, ring.size - 1) }
+}
+
+proof fn ring_leads_back(ring: [Wish], tags: [Tag?], order: [Int], at: Int) {
+  require has_unique_names(tags), is_ring_among(ring, tags), meets_wishes(order, tags)
+  require 0 <= at < ring.size
+  claim place_of(order, tags, ring[0].first) < place_of(order, tags, ring[at].second)
+
+  prove ring[at].second == ring[if at + 1 < ring.size { at + 1 } else { 0 }].first
+
+  wish_is_met(ring[at], tags, order)
+  if at > 0 { ring_leads_back(ring, tags, order, at - 1) }
+}
+
+proof fn wish_is_met(wish: Wish, tags: [Tag?], order: [Int]) {
+  require has_unique_names(tags), meets_wishes(order, tags), is_made(tags, wish)
+  require has_name(tags, wish.first), has_name(tags, wish.second)
+  claim place_of(order, tags, wish.first) < place_of(order, tags, wish.second)
+
+  i = place_of(order, tags, wish.first)
+  j = place_of(order, tags, wish.second)
+  prove i >= 0 and j >= 0
+  prove must_precede(tags, order[i], order[j])
+}
+
+proof fn padding_keeps_best(tags: [Tag?], order: [Int], more_tags: [Tag?], longer: [Int]) {
+  require is_best_order(order, tags), longer.size == more_tags.size, longer.size >= order.size
+  require every number, tag in more_tags { tag == tag_at(tags, number) }
+  require every place, number in longer {
+    number == if place < order.size { order[place] } else { place }
+  }
+
+  claim is_best_order(longer, more_tags)
+
+  prove every number in 0..longer.size { longer.has(number) } by {
+    if order.find(number) is some(place) {
+      prove longer[place] == number
+    } else {
+      prove longer[number] == number
+    }
+  }
+
+  prove every a in 0..longer.size, b in 0..longer.size {
+    must_precede(more_tags, a, b) == must_precede(tags, a, b)
+  }
+
+  prove meets_wishes(longer, more_tags)
+}
+
+// Each handler up to `place` is older than the one there, or has to be ahead of a later one of
+// them.
+proof fn leaders_come_along(tags: [Tag?], best: [Int], other: [Int], place: Int, from: Int) {
+  require is_best_order(best, tags), meets_wishes(other, tags), 0 <= from <= place < best.size
+  require every at, number in best {
+    if number < best[place] { other[at] == number }
+  }
+
+  require other[..place].has(best[place])
+  decreases place - from
+  claim every at in from..=place { other[..place].has(best[at]) }
+
+  if from < place {
+    leaders_come_along(tags, best, other, place, from + 1)
+    prove other.has(best[from])
+    prove other[..place].has(best[from]) by { cases best[from] < best[place] }
+  }
+}
+
+proof fn oldest_stand_alike(tags: [Tag?], a: [Int], b: [Int], count: Int) {
+  require is_best_order(a, tags), is_best_order(b, tags), 0 <= count <= tags.size
+  claim every place in 0..tags.size {
+    if a[place] < count or b[place] < count { a[place] == b[place] }
+  }
+
+  if count > 0 {
+    oldest_stand_alike(tags, a, b, count - 1)
+    prove a.has(count - 1) and b.has(count - 1)
+    if a.find(count - 1) is some(in_a) and b.find(count - 1) is some(in_b) {
+      none_could_be_further_ahead(tags, a, b, in_a)
+      none_could_be_further_ahead(tags, b, a, in_b)
+      prove in_a == in_b
+    }
+  }
+}
