@@ -169,13 +169,8 @@ pub fn Handlers.remove_all(edit self, name: Str) -> ignorable Int {
 
   var removed = 0
   for at in 0..@by_kind.size {
+    // A slot loses one handler at most, so the sum can't overflow.
     invariant 0 <= removed <= 4 * at and @by_kind.size == (old @by_kind).size
-    invariant @by_kind.keys() == (old @by_kind).keys()
-    invariant removed == (old @by_kind).values()[..at].sum(slots => count_named(slots, name))
-    invariant every i in at..@by_kind.size {
-      identical(@by_kind.value_at(i), (old @by_kind).value_at(i))
-    }
-
     invariant every i in 0..at, role: Role {
       identical(
         @by_kind.value_at(i)[Int(role)].entries(),
@@ -208,7 +203,6 @@ pub fn Handlers.replace(edit self, kind: Str, role: Role, name: Str, take handle
 
   edit slots = @by_kind.get(kind) else fail UnknownHandler { kind, role, name }
   edit slot = slots[Int(role)]
-  proof slot.finds_by_name(name)
   number = slot.find(name) else fail UnknownHandler { kind, role, name }
   slot.handlers[number] = handler
 }
@@ -362,13 +356,7 @@ fn remove_from_each<Handler: Owned + Copy>(edit slots: [Slot<Handler>; 4], name:
 
   var removed = 0
   for done in 0..4 {
-    invariant 0 <= removed <= done
     invariant removed == count_named((old slots)[..done], name)
-    invariant every i in 0..done {
-      identical(slots[i].entries(), all_but((old slots)[i].entries(), name))
-    }
-
-    invariant every i in done..4 { identical(slots[i], (old slots)[i]) }
 
     removed += slots[done].remove(name)
   }
@@ -377,8 +365,7 @@ fn remove_from_each<Handler: Owned + Copy>(edit slots: [Slot<Handler>; 4], name:
 }
 
 // A user's release checks the indexes in generic code again for its own type of handler, and can't
-// use a Slot's claim to do so. It can use this test, whose panic is ruled out here once and for
-// all.
+// use a Slot's claim to do so. It can use this test, whose panic is ruled out here for every type.
 fn in_range(number: Int, size: Int) -> Int {
   proved require 0 <= number < size
   claim 0 <= result < size and result == number

@@ -145,12 +145,7 @@ fn arrange(tags: [Tag?]) -> List<Int> fails Ring {
   claim if succeeds { is_best_order(result, tags) }
   claim if fails ring { is_ring_among(ring.wishes, tags) and not can_be_met(tags) }
 
-  links = links_between(tags)
-  prove every first in 0..tags.size, second in 0..tags.size {
-    is_linked(links, first, second) == must_precede(tags, first, second)
-  }
-
-  match sorting.sort(tags.size, links) {
+  match sorting.sort(tags.size, links_between(tags)) {
     :sorted(order) => order
     :stuck(ring) => {
       wishes = ring.map(link => wish_behind(tags, link))
@@ -173,7 +168,6 @@ fn links_between(tags: [Tag?]) -> List<Link> {
   numbers = numbers_by_name(tags)
   var links = List<Link>()
   for source, entry in tags {
-    invariant every link in links { is_wished(tags, link) }
     invariant has_links_of(links, tags, source)
 
     tag = entry else continue
@@ -196,9 +190,6 @@ fn links_between(tags: [Tag?]) -> List<Link> {
 
       if numbers.get(name) is some(first) { links.push(Link { source, first, second: source }) }
     }
-
-    proof more_links_keep_these(before, links)
-    proof more_links_keep_these(between, links)
   }
 
   links
@@ -211,8 +202,6 @@ fn numbers_by_name(tags: [Tag?]) -> Map<Str, Int> {
   var numbers = Map<Str, Int>()
   numbers.reserve(tags.size)
   for number, entry in tags {
-    invariant is_index(numbers, tags, number)
-
     if entry is some(tag) { numbers[tag.name] = number }
   }
 

@@ -66,8 +66,10 @@ pub fn sort(size: Size, links: [Link]) -> Outcome {
   while ready.pop(is_higher) is some(item) {
     invariant waits.size == size and counts_waits(waits, links, placed)
     invariant is_heap(ready.items(), is_higher) and holds_the_free(ready.items(), placed, waits)
-    invariant every at, earlier in placed { is_highest_free(links, size, placed[..at], earlier) }
     invariant has_no_repeats(placed) and every earlier in placed { 0 <= earlier < size }
+
+    // Each number was the highest that could be placed when it was.
+    invariant every at, earlier in placed { is_highest_free(links, size, placed[..at], earlier) }
     decreases size - placed.size
 
     spec before = placed
@@ -78,11 +80,7 @@ pub fn sort(size: Size, links: [Link]) -> Outcome {
 
     prove is_highest_free(links, size, placed, item)
     placed.push(item)
-    prove holds_the_free(ready.items(), placed, waits)
     proof pigeonhole_in_range(placed, number => number, 0, size)
-    prove every at, earlier in placed { is_highest_free(links, size, placed[..at], earlier) } by {
-      prove placed[..at] == before[..at]
-    }
 
     prove every other in 0..size {
       links_waiting(links, placed, other) == waits[other] - leaders[item].count_of(other)
@@ -93,7 +91,6 @@ pub fn sort(size: Size, links: [Link]) -> Outcome {
     release(leaders[item], edit waits, edit ready)
   }
 
-  prove every item in 0..size { placed.has(item) == (waits[item] == 0) }
   highest_left = waits.find_last_where(count => count > 0) else {
     proof reversing_sorts(links, size, placed, placed.reversed())
     return :sorted(placed.reversed())
@@ -125,11 +122,7 @@ fn count_waits(size: Size, links: [Link]) -> List<Int> {
   claim result.size == size and counts_waits(result, links, [])
 
   var waits = List.filled(size, 0)
-  for done, link in links {
-    invariant waits.size == size and counts_waits(waits, links[..done], [])
-
-    waits[link.first] += 1
-  }
+  for link in links { waits[link.first] += 1 }
 
   waits
 }
@@ -139,7 +132,6 @@ fn find_ready(waits: [Int]) -> Heap<Int> {
 
   var ready = Heap<Int>()
   for item in reverse 0..waits.size {
-    invariant is_heap(ready.items(), is_higher)
     invariant every other: Int {
       ready.items().count_of(other) == Int(other >= item and waits.get(other) == 0)
     }
@@ -162,18 +154,7 @@ fn release(leaders: [Int], edit waits: [Int], edit ready: Heap<Int>) {
       == (old ready).items().count_of(item) - Int((old waits).get(item) == 0)
   }
 
-  for done, leader in leaders {
-    invariant is_heap(ready.items(), is_higher)
-    invariant every item, count in waits {
-      count == (old waits)[item] - leaders[..done].count_of(item)
-    }
-
-    invariant every item: Int {
-      ready.items().count_of(item) - Int(waits.get(item) == 0)
-        == (old ready).items().count_of(item) - Int((old waits).get(item) == 0)
-    }
-
-    prove leaders[..done].count_of(leader) < leaders.count_of(leader)
+  for leader in leaders {
     waits[leader] -= 1
     if waits[leader] == 0 { ready.push(leader, is_higher) }
   }

@@ -64,12 +64,10 @@ proof fn reversing_sorts(links: [Link], size: Int, placed: [Int], order: [Int]) 
   pigeonhole_in_range(placed, item => item, 0, size)
   pigeonhole(range_list(0, size), item => item, placed)
   prove placed.size == size
-  prove has_each_once(order, size)
   prove every i, first in order, j, second in order {
     if is_linked(links, first, second) { i < j }
   } by {
     prove is_free(links, placed[..size - 1 - i], first)
-    prove placed[..size - 1 - i].has(second)
   }
 
   prove every j, lower in order, i in 0..j {

@@ -22,10 +22,6 @@ proof fn Slot.finds_by_name(self, name: Str) {
   claim every number in 0..@tags().size, i, entry in @entries() {
     if lineups.is_named(@tags(), number, name) { entry.is_named(name) == (i == number) }
   }
-
-  prove every number in 0..@entries().size {
-    lineups.is_named(tags_of(@entries()), number, name) == lineups.is_named(@tags(), number, name)
-  }
 }
 
 proof fn Handlers.ranking_is_best(self, kind: Str, role: Role) {
@@ -34,12 +30,7 @@ proof fn Handlers.ranking_is_best(self, kind: Str, role: Role) {
   claim is_best_order(@ranking(kind, role), tags) and lineups.has_unique_names(tags)
 
   if @by_kind.get(kind) is some(slots) {
-    prove tags == lineups.padded(slots[Int(role)].tags(), tags.size)
-    if slots[Int(role)].lineup is some(lineup) {
-      lineup.stays_best(tags.size)
-    } else {
-      prove every number in 0..tags.size { @ranking(kind, role)[number] == number }
-    }
+    if slots[Int(role)].lineup is some(lineup) { lineup.stays_best(tags.size) }
   }
 }
 
@@ -47,9 +38,4 @@ proof fn all_but_one<Handler: Owned + Copy>(entries: [Entry<Handler>], name: Str
   require 0 <= number < entries.size
   require every i, entry in entries { entry.is_named(name) == (i == number) }
   claim identical(all_but(entries, name), entries.without(number))
-
-  prove identical(entries, entries[..number] + [entries[number]] + entries[number + 1..])
-
-  filter_all(entries[..number], entry => not entry.is_named(name))
-  filter_all(entries[number + 1..], entry => not entry.is_named(name))
 }

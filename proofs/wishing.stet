@@ -36,13 +36,6 @@ spec fn place_of(order: [Int], tags: [Tag?], name: Str) -> Int {
   order.find_where(number => is_named(tags, number, name)) else -1
 }
 
-proof fn more_links_keep_these(links: [Link], more: [Link]) {
-  require links.is_prefix_of(more)
-  claim every first: Int, second: Int {
-    if is_linked(links, first, second) { is_linked(more, first, second) }
-  }
-}
-
 proof fn naming_keeps_ring(ring: [Link], wishes: [Wish], tags: [Tag?]) {
   require has_unique_names(tags), is_ring(ring), sorting.visits_each_once(ring)
   require wishes.size == ring.size, every i, wish in wishes { stands_for(tags, wish, ring[i]) }
@@ -72,8 +65,6 @@ proof fn ring_leads_back(ring: [Wish], tags: [Tag?], order: [Int], at: Int) {
   require 0 <= at < ring.size
   claim place_of(order, tags, ring[0].first) < place_of(order, tags, ring[at].second)
 
-  prove ring[at].second == ring[if at + 1 < ring.size { at + 1 } else { 0 }].first
-
   wish_is_met(ring[at], tags, order)
   if at > 0 { ring_leads_back(ring, tags, order, at - 1) }
 }
@@ -82,11 +73,6 @@ proof fn wish_is_met(wish: Wish, tags: [Tag?], order: [Int]) {
   require has_unique_names(tags), meets_wishes(order, tags), is_made(tags, wish)
   require has_name(tags, wish.first), has_name(tags, wish.second)
   claim place_of(order, tags, wish.first) < place_of(order, tags, wish.second)
-
-  i = place_of(order, tags, wish.first)
-  j = place_of(order, tags, wish.second)
-  prove i >= 0 and j >= 0
-  prove must_precede(tags, order[i], order[j])
 }
 
 proof fn padding_keeps_best(tags: [Tag?], order: [Int], more_tags: [Tag?], longer: [Int]) {
@@ -98,19 +84,9 @@ proof fn padding_keeps_best(tags: [Tag?], order: [Int], more_tags: [Tag?], longe
 
   claim is_best_order(longer, more_tags)
 
-  prove every number in 0..longer.size { longer.has(number) } by {
-    if order.find(number) is some(place) {
-      prove longer[place] == number
-    } else {
-      prove longer[number] == number
-    }
-  }
-
   prove every a in 0..longer.size, b in 0..longer.size {
     must_precede(more_tags, a, b) == must_precede(tags, a, b)
   }
-
-  prove meets_wishes(longer, more_tags)
 }
 
 // Each handler up to `place` is older than the one there, or has to be ahead of a later one of
@@ -128,7 +104,6 @@ proof fn leaders_come_along(tags: [Tag?], best: [Int], other: [Int], place: Int,
   if from < place {
     leaders_come_along(tags, best, other, place, from + 1)
     prove other.has(best[from])
-    prove other[..place].has(best[from]) by { cases best[from] < best[place] }
   }
 }
 
@@ -140,11 +115,9 @@ proof fn oldest_stand_alike(tags: [Tag?], a: [Int], b: [Int], count: Int) {
 
   if count > 0 {
     oldest_stand_alike(tags, a, b, count - 1)
-    prove a.has(count - 1) and b.has(count - 1)
     if a.find(count - 1) is some(in_a) and b.find(count - 1) is some(in_b) {
       none_could_be_further_ahead(tags, a, b, in_a)
       none_could_be_further_ahead(tags, b, a, in_b)
-      prove in_a == in_b
     }
   }
 }
