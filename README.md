@@ -24,6 +24,14 @@ fn main() {
     Console.print(step.handler)  // "write the address", and then "write the node"
   }
 
+  // A plugin gets ahead of a handler by its name, whichever of the two is added first.
+  on_save.add_named(kinds, "Node", :before, "core", "check the links")
+  on_save.add_named(kinds, "Node", :before, "spell", "check the spelling", ahead_of: ["core"])
+  on_save.replace("Node", :before, "spell", "fix the spelling")
+  Console.print(on_save.plan(kinds, "Citation").before[0].handler)  // "fix the spelling"
+  on_save.remove_all("spell")
+  Console.print(on_save.plan(kinds, "Citation").before[0].handler)  // "check the links"
+
   kinds.declare("Odd", ["Node", "Link"]) catch refusal {
     // can't declare Odd(Node, Link): Link(Node) puts Link before its parent Node;
     // Odd(Node, Link) lists Node before Link
@@ -33,6 +41,7 @@ fn main() {
 ```
 
 [demo/main.stet](demo/main.stet) runs a whole plan, with wrappers and a main handler that falls back.
+It also loads a plugin that overrides the core's handler, and unloads it.
 To build it as tmp/demo: `stet build demo/main.stet -o tmp/demo`.
 
 ## Kinds
@@ -47,8 +56,8 @@ To build it as tmp/demo: `stet build demo/main.stet -o tmp/demo`.
 | `has(kind)`, `declarations()` | Say what has been declared. |
 
 A declaration that can't be added fails with a `Refusal`, which prints as a message. Its cases are
-`:already_declared`, `:unknown_parent`, `:repeated_parent` and `:clash`. Any other call that needs a
-declared kind fails with `UnknownKind` if it isn't one.
+`:already_declared`, `:unknown_parent`, `:repeated_parent` and `:clash`. `order`, `add` and `plan` fail
+with `UnknownKind` if their kind isn't declared.
 
 A `Clash` means that no order is possible, whether parents disagree or a kind inherits from itself.
 Its `declarations()` are the refused one and those that it clashes with, which may be far up the
@@ -65,10 +74,15 @@ any value that can be copied, such as a case of your own variant or a named func
 | Call | What it does |
 |-|-|
 | `add(kinds, kind, role, handler)` | Adds a handler as a `:wrapper`, `:before`, `:main` or `:after`. |
+| `add_named(kinds, kind, role, name, handler, ahead_of, behind)` | The same, with a name. The last two are lists of names, and can be left out. |
+| `remove(kind, role, name)` | Removes a named handler, and returns how many went: 0 or 1. |
+| `remove_all(name)` | Removes that name from every kind and role, and returns how many went. |
+| `replace(kind, role, name, handler)` | Swaps a named handler's value, or fails with `UnknownHandler`. |
 | `plan(kinds, kind)` | Returns the `Plan` for a value of that kind. |
-| `added_to(kind, role)` | Returns a kind's own handlers in one role. |
+| `added_to(kind, role)` | Returns a kind's own handlers in one role, most specific first. |
 
-A plan is four lists of `Step { kind, handler }`, and you make the calls:
+A plan is four lists of `Step { kind, handler, name }`, where `name` is none if the handler has none.
+You make the calls:
 
 | List | Order | How to run it |
 |-|-|-|
@@ -77,7 +91,31 @@ A plan is four lists of `Step { kind, handler }`, and you make the calls:
 | `main` | most specific first | Call the first, which may fall back on the next. It may be empty. |
 | `after` | least specific first | Call each. |
 
-If a kind has several handlers in one role, the one that was added first counts as more specific.
+### Names and wishes
+
+A name is any text, and is unique within one kind and role, so a plugin can use its own everywhere.
+
+A named handler can wish to be ahead of other names, or behind them. Ahead means more specific: a
+wrapper further out, a before or main handler earlier, and an after handler later. A wish concerns
+only the handler of that name on the same kind and in the same role. While there's none, the wish is
+kept and has no effect. Where wishes leave a choice, the handler that was added first, named or not,
+stands as far ahead as it can, then the one added second, and so on.
+
+A removed handler's wishes go with it, and others' wishes about it stay. If it's added again, it's
+the newest. A replaced one keeps its wishes and its place in ties.
+
+`add_named` fails with a `HandlerRefusal`, which prints as a message. It's the first that applies of:
+
+| Case | When |
+|-|-|
+| `:unknown_kind(kind, name)` | The kind isn't declared. |
+| `:name_taken(kind, role, name)` | The kind has a handler with that name in that role. |
+| `:wishes_clash(kind, role, name, ring)` | No order could meet the wishes. |
+
+The `ring` is a list of `Wish { by, first, second }`. Each says that the handler named `by` puts
+`first` ahead of `second`, and they lead from the refused handler round to it again. A handler that
+wishes to be ahead of or behind itself, or on both sides of one name, is refused at once, even if
+that name is absent.
 
 ## What's proved
 
@@ -110,26 +148,42 @@ Refusals:
 
 Plans:
 - Each list of a plan has exactly the handlers that were added in its role to the kind and its
-  ancestors, each as often as it was added, in the order given above.
+  ancestors and haven't been removed, each as often as it was added, in the order given above. So no
+  wish moves a handler past another kind's. Each step has its handler's value and name.
+- A kind's handlers meet every wish between two of them. No order that does so has a handler further
+  ahead, unless it moves an older one.
 - `order`, `add` and `plan` fail just when the kind isn't declared.
+
+Named handlers:
+- `add_named` refuses for the first reason that applies, and for no other. It refuses a handler for
+  its wishes just when they contradict themselves, as above, or no order could meet everyone's.
+- A ring goes round once, and each of its wishes was made by the handler that it names. Either all
+  are the refused handler's own, or all are between handlers that would be there.
+- A refusal changes no kind's handlers or wishes. An accepted handler is the newest, and the others
+  keep their values, their wishes and their order of age.
+- `remove` and `remove_all` take out just the handlers that they're asked to, and say how many.
+- A kind's list depends only on the handlers that are there, with their wishes and their order of
+  age. So after a removal, it's as if the others had been added without that one.
+- `replace` changes just that handler's value, and fails just when there's no such handler.
 
 Every call ends, and none panics.
 
 ### Where the proofs stop
 
 - They don't cover running out of memory, or how long a call takes.
-- Those about handlers are for Ints and for the demo's handlers. The code never looks inside a
-  handler.
+- Those about handlers are for Ints, and for the demo's handlers in the calls that it makes. The
+  code never looks inside a handler.
 - Those about `declare_all` and `Hierarchy.of` use Stet's model of Maps. So after a refused batch,
   the hash table that no code can see may differ.
 - A clash isn't always the smallest. Its ring is real, but fewer of its declarations may make
   another. A `:merged` demand doesn't name the ancestors that swayed C3's choice.
 
 The package says `must not panic`, so `stet add` and your first `stet prove` each spend some seconds
-proving that again. `stet add` still counts two loops that "may not terminate", since they're in a
-private module, which can't say `must terminate` itself. They're proved to end. You can rely on that
-by `claim terminates` on a function that calls the package, but Stet refuses `must terminate` on
-your whole program, since that doesn't use the package's proofs.
+proving that again, or about half a minute if you use named handlers. `stet add` still counts four
+loops that "may not terminate", since they're in private modules, which can't say `must terminate`
+themselves. They're proved to end. You can rely on that by `claim terminates` on a function that
+calls the package, but Stet refuses `must terminate` on your whole program, since that doesn't use
+the package's proofs.
 
 ## What's only tested
 
@@ -139,6 +193,7 @@ your whole program, since that doesn't use the package's proofs.
 - Which problem is reported if there are several.
 - That if declarations ask for a parent's order of two kinds, a clash traces it to as few of them as
   it can. So parents that are listed far apart make one demand.
+- That a ring of wishes starts at the refused handler.
 - That `declarations()` is in the order in which they were accepted.
 - Handlers of other types, such as texts and functions.
 - That the package can be added to another project and released there. After you change a proof, run
@@ -148,7 +203,14 @@ your whole program, since that doesn't use the package's proofs.
 
 There are no limits. Each kind stores its whole order, so memory grows with the number of kinds times
 their ancestors. [test/large.stet](test/large.stet) runs a tree of 200,000 kinds with a plan for each,
-a chain 5,000 deep and a kind with 5,000 parents. Each takes under a second, and about 100 MB at most.
+a chain 5,000 deep and a kind with 5,000 parents. Each takes under a second, and about 150 MB at most.
 Declaring a kind takes time in proportion to its parents times its ancestors, so one with 40,000
 parents takes a few seconds.
-Plans aren't cached, so keep one that you use often. It won't include handlers that are added later.
+
+Adding or removing a named handler sorts that kind's handlers in that role again, so it takes time
+in proportion to them and their wishes. Adding 2,000 that each wish to be ahead of the last takes a
+tenth of a second, and 20,000 take about 15 seconds. `add` and `plan` don't sort. `remove_all` visits
+every kind that has had a handler.
+
+Plans aren't cached, so keep one that you use often. It won't show later changes to the handlers, so
+ask for it again after you load or unload a plugin.

@@ -20,5 +20,7 @@ diff - output.txt <<'END'
 Citation Quote Link Node
 write the address
 write the node
+fix the spelling
+check the links
 can't declare Odd(Node, Link): Link(Node) puts Link before its parent Node; Odd(Node, Link) lists Node before Link
 END
