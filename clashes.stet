@@ -96,12 +96,22 @@ fn Hierarchy.demands_behind(self, refused: Declaration, parents: [Id], link: Lin
   claim every demand in result { @is_bound_by(refused, demand) }
 
   if link.source == parents.size { return [@demand(refused, link)] }
-  origins = @origins(parents[link.source], link.first, link.second)
+  @demands_in_order(parents[link.source], link)
+}
+
+// Returns the demands that put the link's two kinds that way round in a kind's order.
+fn Hierarchy.demands_in_order(self, id: Id, link: Link) -> List<Demand> {
+  proved require 0 <= id < @kinds.size
+    and is_before(@kinds.values()[id].order, link.first, link.second)
+  claim leads(result, name_of(@kinds.keys(), link.first), name_of(@kinds.keys(), link.second))
+  claim every demand in result { @inherits_demand(@kinds.key_at(id), demand) }
+
+  origins = @origins(id, link.first, link.second)
   demands = origins.map(origin => @demand(@declaration_at(origin.source), origin))
-  prove every i, demand in demands { @is_bound_by(refused, demand) } by {
+  prove every i, demand in demands { @inherits_demand(@kinds.key_at(id), demand) } by {
     naming_keeps_demand(self, origins[i], demand)
-    name_leads_to_id(self, parents[link.source])
-    prove @order_of(refused.parents[link.source]).has(demand.declaration.kind)
+    name_leads_to_id(self, id)
+    prove @order_of(@kinds.key_at(id)).has(demand.declaration.kind)
   }
 
   demands
@@ -343,6 +353,12 @@ pub spec fn Hierarchy.is_bound_by(self, refused: Declaration, demand: Demand) ->
   is_inherited = @has_declaration(maker)
     and any parent in refused.parents { @order_of(parent).has(maker.kind) }
   (maker == refused or is_inherited) and @bears_out(demand)
+}
+
+// The demand is really made, by the declaration of the kind or of one of its ancestors.
+pub spec fn Hierarchy.inherits_demand(self, kind: Str, demand: Demand) -> Bool {
+  maker = demand.declaration
+  @has_declaration(maker) and @order_of(kind).has(maker.kind) and @bears_out(demand)
 }
 
 // The demand's declaration makes it, for the reason that it gives.

@@ -9,6 +9,7 @@ must terminate
 part batches
 part clashes
 part handlers
+part mixes
 part proofs/batching
 part proofs/blaming
 part proofs/chaining

@@ -1,22 +1,30 @@
 // Checks a clash against the plain model.
 
-import lineage { Clash, Declaration }
+import lineage { Clash, Declaration, Demand }
 import ./model
 
 // For a kind whose parents have orders, but disagree. `accepted` has all of its ancestors.
 pub fn check_ring(clash: Clash, accepted: Map<Text, List<Text>>) {
   ancestors = clash.refused.parents.flat_map(parent => order(accepted, parent))
-  expect clash.demands.size >= 2
-
   var named: List<Declaration> = [clash.refused]
   for demand in clash.demands { named.push_unique(demand.declaration) }
   expect clash.declarations() == named
 
-  for i, demand in clash.demands {
+  for demand in clash.demands {
     Declaration { kind, parents } = demand.declaration
-    expect demand.second == clash.demands[(i + 1) % clash.demands.size].first
     expect demand.declaration == clash.refused
       or (ancestors.has(kind) and accepted[kind] == parents)
+  }
+
+  check_demands(clash.demands, accepted)
+}
+
+// The demands go round in a ring, and each is made for the reason that it gives.
+pub fn check_demands(demands: [Demand], accepted: Map<Text, List<Text>>) {
+  expect demands.size >= 2
+  for i, demand in demands {
+    Declaration { kind, parents } = demand.declaration
+    expect demand.second == demands[(i + 1) % demands.size].first
     match demand.reason() {
       :parent => expect demand.first == kind and parents.has(demand.second)
       :listed => expect model.is_before(parents, demand.first, demand.second)

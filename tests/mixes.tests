@@ -1,0 +1,112 @@
+import lineage { Declaration, Hierarchy, MixRefusal }
+import random
+import ./model
+import ./rings { check_demands }
+import ./samples { hierarchy, parse, random_declaration }
+
+const declared = "Node; Quote Node; Link Node; Citation Quote Link; Tracked; Draft Tracked; Locked"
+const kinds = hierarchy(declared)
+
+fn order(mix: Str) -> Text {
+  kinds.mixed_order(mix.words().map(word => copy word)).join(" ")
+}
+
+fn refusal_of(in_use: Hierarchy, mix: [Text]) -> MixRefusal {
+  _ = in_use.mixed_order(mix) catch refusal { return refusal }
+  panic("the mix has an order")
+}
+
+test "each kind comes with its ancestors, in the order that they're listed" {
+  expect order("Quote Draft") == "Quote Node Draft Tracked"
+  expect order("Draft Quote") == "Draft Tracked Quote Node"
+  expect order("Locked Citation Draft") == "Locked Citation Quote Link Node Draft Tracked"
+}
+
+test "a mix of one kind has that kind's order, and an empty one has an empty order" {
+  expect kinds.mixed_order(["Citation"]) == kinds.order("Citation")
+  expect kinds.mixed_order([]).is_empty()
+}
+
+test "a kind that's listed twice counts where it's first listed" {
+  expect order("Draft Locked Draft") == "Draft Tracked Locked"
+  expect order("Quote Link Quote") == "Quote Link Node"
+}
+
+test "listing an ancestor of an earlier kind changes nothing" {
+  expect order("Quote Draft Node") == "Quote Node Draft Tracked"
+  expect order("Citation Link Quote") == "Citation Quote Link Node"
+}
+
+test "a shared ancestor waits for all that inherit from it" {
+  expect order("Quote Link") == "Quote Link Node"
+  expect order("Link Draft Quote") == "Link Draft Tracked Quote Node"
+}
+
+test "a kind that's listed before its own descendant waits for it" {
+  expect order("Node Quote") == "Quote Node"
+  expect order("Node Locked Quote") == "Locked Quote Node"
+  expect order("Link Quote Citation") == "Citation Quote Link Node"
+}
+
+test "the first kind that isn't declared is named, and asking declares nothing" {
+  expect kinds.mixed_order(["Quote", "Nobody", "Nothing"]) fails :unknown_kind("Nobody")
+  expect "{refusal_of(kinds, ["Quote", "Nobody", "Nothing"])}" == "the kind Nobody isn't declared"
+  expect order("Quote Draft") == "Quote Node Draft Tracked"
+  expect kinds.declarations() == parse(declared)
+}
+
+test "kinds whose orders disagree can't be mixed, and the declarations to blame are named" {
+  disagreeing = hierarchy("{declared}; Bookmark Link Quote; Footnote Citation")
+  expect "{refusal_of(disagreeing, ["Footnote", "Locked", "Bookmark"])}"
+    == "can't mix Footnote, Locked, Bookmark: Citation(Quote, Link) lists Quote before Link; "
+      + "Bookmark(Link, Quote) lists Link before Quote"
+  expect disagreeing.mixed_order(["Citation", "Bookmark", "Nobody"]) fails :unknown_kind("Nobody")
+}
+
+test "three kinds can clash though any two of them mix" {
+  circular = hierarchy("A; B; C; X A B; Y B C; Z C A")
+  expect circular.mixed_order(["X", "Y"]) == ["X", "A", "Y", "B", "C"]
+  :clash(_, demands) = refusal_of(circular, ["X", "Y", "Z"]) else panic("they're all declared")
+  expect demands.map(demand => copy demand.declaration) == parse("X A B; Y B C; Z C A")
+}
+
+test "mixes match a plain model, and a clash is a ring of their own demands" (seed: u64) {
+  var rng = random.new(seed), drawn = Hierarchy.new(), accepted = Map<Text, List<Text>>()
+  for number in 0..12 {
+    var declaration = random_declaration(edit rng, "k{number}", accepted.keys())
+    declaration.parents.truncate(number / 3)
+    drawn.declare(declaration.kind, declaration.parents) catch :clash(_) { continue }
+    accepted[declaration.kind] = declaration.parents
+  }
+
+  for _ in 0..10 {
+    mix = List.filled_by(rng.below(6), _ => copy accepted.key_at(rng.below(accepted.size)))
+    orders = mix.map(kind => model.order(accepted, kind) else panic("it was accepted"))
+    expected = model.merge(orders) else {
+      :clash(listed, demands) = refusal_of(drawn, mix) else panic("they're all declared")
+      expect listed == mix
+      for demand in demands {
+        Declaration { kind, parents } = demand.declaration
+        expect accepted[kind] == parents and orders.any(its_order => its_order.has(kind))
+      }
+
+      check_demands(demands, accepted)
+      continue
+    }
+
+    expect drawn.mixed_order(mix) == expected
+
+    // Taking each kind with its ancestors in turn is the answer, unless it breaks a kind's order.
+    in_turn = Set.of(orders.flat_map(its_order => copy its_order)).into_list()
+    if orders.all(its_order => in_turn.filter(kind => its_order.has(kind)) == its_order) {
+      expect expected == in_turn
+    }
+
+    // It's also what a kind with these parents gets, unless one of them is another's ancestor.
+    if not mix.any(kind => orders.any(its_order => its_order[1..].has(kind))) {
+      var trial = copy drawn
+      trial.declare("made up", Set.of(mix).into_list())
+      expect expected == trial.order("made up")[1..]
+    }
+  }
+}
