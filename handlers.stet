@@ -217,15 +217,13 @@ pub fn Handlers.plan(self, kinds: Hierarchy, kind: Str) -> Plan<Handler> fails U
       and @is_lined_up(result.after.reversed(), kinds.order_of(kind), :after)
   }
 
-  order = kinds.order(kind)
-  var after = @along(order, :after)
-  after.reverse()
-  Plan {
-    wrappers: @along(order, :wrapper),
-    before: @along(order, :before),
-    main: @along(order, :main),
-    after,
-  }
+  @plan_along(kinds.order(kind))
+}
+
+// Returns copies of the handlers that apply to a value that has all of these kinds at once. They
+// follow the mix's order, so the kind that's listed first takes precedence.
+pub fn Handlers.mixed_plan(self, kinds: Hierarchy, mix: [Text]) -> Plan<Handler> fails MixRefusal {
+  @plan_along(kinds.mixed_order(mix))
 }
 
 // Returns the handlers that were added to this very kind in a role, most specific first.
@@ -279,6 +277,17 @@ pub proof fn Handlers.same_entries_same_list(
     @ranking(kind, role),
     other.ranking(kind, role),
   )
+}
+
+fn Handlers.plan_along(self, order: [Text]) -> Plan<Handler> {
+  var after = @along(order, :after)
+  after.reverse()
+  Plan {
+    wrappers: @along(order, :wrapper),
+    before: @along(order, :before),
+    main: @along(order, :main),
+    after,
+  }
 }
 
 fn Handlers.along(self, order: [Text], role: Role) -> List<Step<Handler>> {

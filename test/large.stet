@@ -13,6 +13,9 @@ fn main() {
   timed("2,000 handlers, each ahead of the last", () => chain_of_wishes(2_000))
   timed("a plugin on 200,000 kinds", () => plugin_everywhere(200_000))
   timed("10 named handlers among 200,000", () => few_named(200_000))
+  timed("a mix of 2,000 kinds", () => wide_mix(2_000))
+  timed("a mix of a whole chain of 2,000, root first", () => mixed_chain(2_000))
+  timed("a mix of two kinds that list 5,000 parents both ways", () => clashing_mix(5_000))
 }
 
 fn timed<E>(name: Str, run: fn() fails E) {
@@ -144,4 +147,36 @@ fn few_named(size: Size) {
 
   main_chain = handlers.plan(kinds, "0").main.map(step => step.handler)
   check(main_chain[..10] == List.filled_by(10, i => (9 - i) * gap) and main_chain[10..].is_sorted())
+}
+
+fn wide_mix(size: Size) {
+  start = Clock.monotonic()
+  var kinds = Hierarchy.new(), handlers = Handlers<Int>.new()
+  for i in 1..=size {
+    kinds.declare("t{i}")
+    handlers.add(kinds, "t{i}", :before, i)
+  }
+
+  before = handlers.mixed_plan(kinds, List.filled_by(size, i => "t{size - i}")).before
+  check(before.map(step => step.handler) == List.filled_by(size, i => size - i))
+  check(Clock.monotonic() - start < 10s)
+}
+
+// Each kind has to wait for all that are listed after it.
+fn mixed_chain(size: Size) {
+  kinds = numbered(size, i => [i - 1])
+  mix = List.filled_by(size, i => "{i}")
+  check(kinds.mixed_order(mix) == mix.reversed())
+}
+
+fn clashing_mix(count: Size) {
+  var kinds = numbered(count, _ => [])
+  parents = List.filled_by(count, i => "{i}")
+  kinds.declare("all", parents)
+  kinds.declare("all reversed", parents.reversed())
+  _ = kinds.mixed_order(["all", "all reversed"]) catch refusal {
+    return check(refusal is :clash(_, demands) and demands.size == 2)
+  }
+
+  check(false)
 }

@@ -1,8 +1,8 @@
-import lineage { Declaration, Hierarchy, MixRefusal }
+import lineage { Declaration, Handlers, Hierarchy, MixRefusal, Plan, Role, Step }
 import random
 import ./model
 import ./rings { check_demands }
-import ./samples { hierarchy, parse, random_declaration }
+import ./samples { hierarchy, names, parse, random_declaration }
 
 const declared = "Node; Quote Node; Link Node; Citation Quote Link; Tracked; Draft Tracked; Locked"
 const kinds = hierarchy(declared)
@@ -68,6 +68,63 @@ test "three kinds can clash though any two of them mix" {
   expect circular.mixed_order(["X", "Y"]) == ["X", "A", "Y", "B", "C"]
   :clash(_, demands) = refusal_of(circular, ["X", "Y", "Z"]) else panic("they're all declared")
   expect demands.map(demand => copy demand.declaration) == parse("X A B; Y B C; Z C A")
+}
+
+// Each of the kinds gets one handler in each role, which is that role's number.
+fn one_in_each_role(owners: [Text]) -> Handlers<Int> {
+  var handlers = Handlers<Int>.new()
+  for kind in owners {
+    for role in Role.all { handlers.add(kinds, kind, role, Int(role)) }
+  }
+
+  handlers
+}
+
+fn steps(role: Role, owners: [Text]) -> List<Step<Int>> {
+  owners.map(kind => Step { kind, handler: Int(role) })
+}
+
+test "a mix's plan follows its order, and after handlers go the other way" {
+  expect one_in_each_role(["Node", "Quote", "Draft"]).mixed_plan(kinds, ["Quote", "Draft"])
+    == Plan {
+      wrappers: steps(:wrapper, ["Quote", "Node", "Draft"]),
+      before: steps(:before, ["Quote", "Node", "Draft"]),
+      main: steps(:main, ["Quote", "Node", "Draft"]),
+      after: steps(:after, ["Draft", "Node", "Quote"]),
+    }
+}
+
+test "a shared ancestor's handlers appear once, and override no listed kind's" {
+  plan = one_in_each_role(["Node", "Quote", "Link"]).mixed_plan(kinds, ["Quote", "Link"])
+  expect plan.main == steps(:main, ["Quote", "Link", "Node"])
+  expect plan.after == steps(:after, ["Node", "Link", "Quote"])
+}
+
+test "in a mix, wishes place a kind's own handlers, and move none past another kind's" {
+  var handlers = Handlers<Int>.new()
+  handlers.add_named(kinds, "Node", :main, "core", 0)
+  handlers.add_named(kinds, "Node", :main, "fancy", 0, ahead_of: ["core"])
+  handlers.add_named(kinds, "Draft", :main, "stamp", 0, ahead_of: ["core"])
+  expect names(handlers.mixed_plan(kinds, ["Link", "Draft"]).main) == "fancy core stamp"
+  expect names(handlers.mixed_plan(kinds, ["Draft", "Link"]).main) == "stamp fancy core"
+  handlers.remove("Node", :main, "fancy")
+  expect names(handlers.mixed_plan(kinds, ["Link", "Draft"]).main) == "core stamp"
+}
+
+test "a mix of one kind has that kind's plan, and an empty one has no steps" {
+  handlers = one_in_each_role(["Node", "Quote", "Draft"])
+  expect handlers.mixed_plan(kinds, ["Citation"]) == handlers.plan(kinds, "Citation")
+  expect handlers.mixed_plan(kinds, []) == Plan { wrappers: [], before: [], main: [], after: [] }
+}
+
+test "a mix with no order has no plan, and asking for one declares nothing" {
+  handlers = one_in_each_role(["Node"])
+  expect handlers.mixed_plan(kinds, ["Quote", "Nobody", "Nothing"]) fails :unknown_kind("Nobody")
+  expect handlers.mixed_plan(kinds, ["Quote", "Draft"]).main == steps(:main, ["Node"])
+  expect kinds.declarations() == parse(declared)
+
+  disagreeing = hierarchy("{declared}; Bookmark Link Quote")
+  expect handlers.mixed_plan(disagreeing, ["Citation", "Bookmark"]) fails :clash(_, _)
 }
 
 test "mixes match a plain model, and a clash is a ring of their own demands" (seed: u64) {
