@@ -80,6 +80,20 @@ pub spec fn could_come_next<T: Exact + Equal>(lists: [List<T>], placed: [T], ite
   }
 }
 
+// No other list has any of the items of the list numbered `source`.
+pub spec fn is_unshared<T: Exact + Equal>(lists: [List<T>], source: Int) -> Bool {
+  0 <= source < lists.size
+    and every item in lists[source], i, other in lists { i == source or not other.has(item) }
+}
+
+// The order has all of that list before any item that only later lists have.
+pub spec fn goes_in_turn<T: Exact + Equal>(order: [T], lists: [List<T>], source: Int) -> Bool {
+  0 <= source < lists.size and every at, item in order {
+    (any i in 0..=source { lists[i].has(item) })
+      or every own in lists[source] { order[..at].has(own) }
+  }
+}
+
 // No item is in the lists too often for an Int to count.
 pub spec fn can_be_counted(lists: [List<Int>]) -> Bool {
   every item: Int { lists.sum(list => list.count_of(item)) <= Int.max_value() }
@@ -153,6 +167,30 @@ pub proof fn only_one_merge<T: Exact + Equal>(lists: [List<T>], a: [T], b: [T]) 
   claim a == b
 
   merges_start_alike(lists, a, b, min(a.size, b.size))
+}
+
+pub proof fn one_list_merges_to_itself<T: Exact + Equal>(lists: [List<T>]) {
+  require lists.size == 1, has_no_repeats(lists[0])
+  claim is_c3_merge(lists[0], lists)
+}
+
+// Nothing can hold back a list that shares no item, so no later list gets ahead of it.
+pub proof fn unshared_list_goes_in_turn<T: Exact + Equal>(
+  order: [T],
+  lists: [List<T>],
+  source: Int,
+) {
+  require is_c3_merge(order, lists), is_unshared(lists, source)
+  claim goes_in_turn(order, lists, source)
+
+  prove every at, item in order {
+    (any i in 0..=source { lists[i].has(item) })
+      or every own in lists[source] { order[..at].has(own) }
+  } by {
+    if not any i in 0..=source { lists[i].has(item) } {
+      unshared_items_are_placed(lists, source, order[..at], item, lists[source].size)
+    }
+  }
 }
 
 pub proof fn lists_without_repeats_can_be_counted(lists: [List<Int>]) {

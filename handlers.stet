@@ -210,12 +210,7 @@ pub fn Handlers.replace(edit self, kind: Str, role: Role, name: Str, take handle
 // Returns copies of the handlers that apply to a value of this kind.
 pub fn Handlers.plan(self, kinds: Hierarchy, kind: Str) -> Plan<Handler> fails UnknownKind {
   claim fails == not kinds.has(kind)
-  claim if succeeds {
-    @is_lined_up(result.wrappers, kinds.order_of(kind), :wrapper)
-      and @is_lined_up(result.before, kinds.order_of(kind), :before)
-      and @is_lined_up(result.main, kinds.order_of(kind), :main)
-      and @is_lined_up(result.after.reversed(), kinds.order_of(kind), :after)
-  }
+  claim if succeeds { @follows(result, kinds.order_of(kind)) }
 
   @plan_along(kinds.order(kind))
 }
@@ -223,7 +218,17 @@ pub fn Handlers.plan(self, kinds: Hierarchy, kind: Str) -> Plan<Handler> fails U
 // Returns copies of the handlers that apply to a value that has all of these kinds at once. They
 // follow the mix's order, so the kind that's listed first takes precedence.
 pub fn Handlers.mixed_plan(self, kinds: Hierarchy, mix: [Text]) -> Plan<Handler> fails MixRefusal {
+  claim fails == (kinds.mixed_order(mix) fails _)
+  claim if fails refusal { kinds.justifies_for_mix(refusal, mix) }
+  claim if succeeds { @follows(result, kinds.mixed_order(mix)) }
+
   @plan_along(kinds.mixed_order(mix))
+}
+
+// A mix of one kind gets just that kind's plan.
+pub proof fn Handlers.one_kind_same_plan(self, kinds: Hierarchy, kind: Text) {
+  require kinds.has(kind)
+  claim identical(@mixed_plan(kinds, [kind]), @plan(kinds, kind))
 }
 
 // Returns the handlers that were added to this very kind in a role, most specific first.
@@ -280,6 +285,8 @@ pub proof fn Handlers.same_entries_same_list(
 }
 
 fn Handlers.plan_along(self, order: [Text]) -> Plan<Handler> {
+  claim if has_no_repeats(order) { @follows(result, order) }
+
   var after = @along(order, :after)
   after.reverse()
   Plan {
@@ -433,6 +440,14 @@ pub spec fn Handlers.agrees_elsewhere(
     (other == kind and other_role == role)
       or identical(@entries(other, other_role), earlier.entries(other, other_role))
   }
+}
+
+// The plan's lists follow the order, and its after handlers go the opposite way.
+pub spec fn Handlers.follows(self, plan: Plan<Handler>, order: [Text]) -> Bool {
+  @is_lined_up(plan.wrappers, order, :wrapper)
+    and @is_lined_up(plan.before, order, :before)
+    and @is_lined_up(plan.main, order, :main)
+    and @is_lined_up(plan.after.reversed(), order, :after)
 }
 
 // Each kind in the order has just the handlers that were added to it, no other kind has any, and a

@@ -13,6 +13,7 @@ part mixes
 part proofs/batching
 part proofs/blaming
 part proofs/chaining
+part proofs/mixing
 part proofs/naming
 part proofs/ordering
 part proofs/planning

@@ -20,19 +20,77 @@ MixRefusal is Shown {
 // comes with its ancestors, then the second, and so on, except that a kind waits for any that a
 // listed kind's order puts before it. So a shared ancestor comes after all that inherit from it.
 pub fn Hierarchy.mixed_order(self, mix: [Text]) -> List<Text> fails MixRefusal {
+  spec orders = @orders_of(mix)
+
+  claim if succeeds { mix.all(kind => @has(kind)) and is_c3_merge(result, orders) }
+  claim if mix.size == 1 and @has(mix[0]) { succeeds and result == @order_of(mix[0]) }
+
+  // No kind in the order is ever overridden by its own parent, or has its own order reversed.
+  claim if succeeds {
+    every i, child in result, j, parent in result {
+      if @parents_of(child).has(parent) { i < j }
+    }
+  }
+
+  claim if succeeds {
+    every kind in result { @has(kind) and keeps(result, @order_of(kind)) }
+  }
+
+  // A kind that's related to none of the others comes, with all its ancestors, before whatever only
+  // later ones bring.
+  claim if succeeds {
+    every i in 0..mix.size {
+      if c3.is_unshared(orders, i) { c3.goes_in_turn(result, orders, i) }
+    }
+  }
+
+  claim if fails refusal { @justifies_for_mix(refusal, mix) }
+
+  // Declared kinds are only refused if no order at all would keep each one's own.
+  claim if fails and mix.all(kind => @has(kind)) {
+    every order: List<Text> {
+      not every kind in mix { keeps(order, @order_of(kind)) }
+    }
+  }
+
   ids = @find_kinds(mix)
 
   // Unlike a list of parents, the mix itself isn't merged in. That would only matter if it listed
   // a kind and one of its ancestors, and then the kind's own order says where the ancestor goes.
-  match c3.merge(ids.map(id => copy @kinds.value_at(id).order)) {
-    :merged(order) => @names(order)
-    :stuck(ring) => fail :clash(mix, @explain_mix(ids, ring))
+  lists = ids.map(id => copy @kinds.value_at(id).order)
+  proof c3.lists_without_repeats_can_be_counted(lists)
+  proof mix_is_named(self, mix, ids, lists)
+  match c3.merge(lists) {
+    :merged(order) => {
+      proof naming_keeps_merge(@kinds.keys(), order, lists, orders)
+      proof mix_is_in_order(self, mix, named(@kinds.keys(), order))
+      @names(order)
+    }
+    :stuck(ring) => {
+      prove every order: List<Text> {
+        not every kind in mix { keeps(order, @order_of(kind)) }
+      } by {
+        ids_keep_too(self, order, mix, lists)
+      }
+
+      fail :clash(mix, @explain_mix(ids, ring))
+    }
   }
 }
 
 fn Hierarchy.find_kinds(self, mix: [Text]) -> List<Id> fails MixRefusal {
+  claim if succeeds {
+    result.size == mix.size and every i, id in result { @kinds.position(mix[i]) == id }
+  }
+
+  claim if fails refusal {
+    refusal is :unknown_kind(_) and @justifies_for_mix(refusal, mix)
+  }
+
   var ids = List<Id>()
-  for kind in mix {
+  for done, kind in mix {
+    invariant ids.size == done and every i, id in ids { @kinds.position(mix[i]) == id }
+
     id = @kinds.position(kind) else fail :unknown_kind(kind)
     ids.push(id)
   }
@@ -42,7 +100,58 @@ fn Hierarchy.find_kinds(self, mix: [Text]) -> List<Id> fails MixRefusal {
 
 // The sources of the ring's links are positions in `ids`.
 fn Hierarchy.explain_mix(self, ids: [Id], ring: [Link]) -> List<Demand> {
+  spec names = @kinds.keys()
+
+  proved require are_ids(names, ids) and is_ring(ring)
+  proved require every link in ring {
+    0 <= link.source < ids.size
+      and is_before(@kinds.values()[ids[link.source]].order, link.first, link.second)
+  }
+
+  claim @has_conflict_in_mix(named(names, ids), result)
+
   var demands = List<Demand>()
-  for link in ring { demands.append(@demands_in_order(ids[link.source], link)) }
+  for done, link in ring {
+    invariant if done == 0 {
+      demands.size == 0
+    } else {
+      leads(demands, name_of(names, ring[0].first), name_of(names, ring[done - 1].second))
+    }
+
+    invariant every demand in demands {
+      any kind in named(names, ids) { @inherits_demand(kind, demand) }
+    }
+
+    demands.append(@demands_in_order(ids[link.source], link))
+  }
+
   demands
+}
+
+// The claims above are written in terms of these definitions, which are never compiled.
+
+pub spec fn Hierarchy.orders_of(self, mix: [Text]) -> [List<Text>] {
+  claim result.size == mix.size and every i, kind in mix { result[i] == @order_of(kind) }
+
+  mix.map(kind => @order_of(kind))
+}
+
+// The refusal is for the first reason that applies, and what it says is true.
+pub spec fn Hierarchy.justifies_for_mix(self, refusal: MixRefusal, mix: [Text]) -> Bool {
+  match refusal {
+    :unknown_kind(unknown) => not @has(unknown) and any i, kind in mix {
+      kind == unknown and every j in 0..i { @has(mix[j]) }
+    }
+    :clash(refused, demands) =>
+      refused == mix and (every kind in mix { @has(kind) }) and @has_conflict_in_mix(mix, demands)
+  }
+}
+
+// The demands form a ring, and each is really made by one of the mix's kinds or their ancestors.
+pub spec fn Hierarchy.has_conflict_in_mix(self, mix: [Text], demands: [Demand]) -> Bool {
+  demands.size > 0
+    and leads(demands, demands[0].first, demands[0].first)
+    and every demand in demands {
+      any kind in mix { @inherits_demand(kind, demand) }
+    }
 }

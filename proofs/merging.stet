@@ -176,3 +176,22 @@ proof fn only_one_first_choice<T: Exact + Equal>(
 
   if count > 0 { only_one_first_choice(lists, placed, a, b, count - 1) }
 }
+
+// The first of the list's items that wasn't placed could have come next, and ahead of `item`.
+proof fn unshared_items_are_placed<T: Exact + Equal>(
+  lists: [List<T>],
+  source: Int,
+  placed: [T],
+  item: T,
+  count: Int,
+) {
+  require is_unshared(lists, source), has_no_repeats(lists[source])
+  require is_first_choice(lists, placed, item), not any i in 0..=source { lists[i].has(item) }
+  require 0 <= count <= lists[source].size
+  claim every i in 0..count { placed.has(lists[source][i]) }
+
+  if count > 0 {
+    unshared_items_are_placed(lists, source, placed, item, count - 1)
+    prove not could_come_next(lists, placed, lists[source][count - 1])
+  }
+}

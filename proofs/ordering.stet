@@ -49,7 +49,7 @@ proof fn adding_keeps_all_in_order(kinds: [Kind], ancestors: [Id], added: Kind) 
   prove every ancestor in ancestors { inherits_order(kinds, added, ancestor) }
 }
 
-proof fn keeping_is_transitive(outer: [Int], middle: [Int], inner: [Int]) {
+proof fn keeping_is_transitive<T: Exact + Equal>(outer: [T], middle: [T], inner: [T]) {
   require keeps(outer, middle), keeps(middle, inner)
   claim keeps(outer, inner)
 }
