@@ -110,7 +110,6 @@ fn Hierarchy.demands_in_order(self, id: Id, link: Link) -> List<Demand> {
   demands = origins.map(origin => @demand(@declaration_at(origin.source), origin))
   prove every i, demand in demands { @inherits_demand(@kinds.key_at(id), demand) } by {
     naming_keeps_demand(self, origins[i], demand)
-    name_leads_to_id(self, id)
     prove @order_of(@kinds.key_at(id)).has(demand.declaration.kind)
   }
 

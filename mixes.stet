@@ -118,6 +118,7 @@ fn Hierarchy.explain_mix(self, ids: [Id], ring: [Link]) -> List<Demand> {
       leads(demands, name_of(names, ring[0].first), name_of(names, ring[done - 1].second))
     }
 
+    // Each demand comes from the order that its link was in.
     invariant every demand in demands {
       any kind in named(names, ids) { @inherits_demand(kind, demand) }
     }

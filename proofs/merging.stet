@@ -192,6 +192,5 @@ proof fn unshared_items_are_placed<T: Exact + Equal>(
 
   if count > 0 {
     unshared_items_are_placed(lists, source, placed, item, count - 1)
-    prove not could_come_next(lists, placed, lists[source][count - 1])
   }
 }

@@ -11,12 +11,6 @@ proof fn mix_is_named(hierarchy: Hierarchy, mix: [Text], ids: [Id], lists: [List
 
   claim are_named(names, lists, hierarchy.orders_of(mix))
   claim are_ids(names, ids) and named(names, ids) == mix
-
-  prove every i, id in ids {
-    are_ids(names, lists[i]) and hierarchy.order_of(mix[i]) == named(names, lists[i])
-  } by {
-    name_leads_to_id(hierarchy, id)
-  }
 }
 
 proof fn mix_is_in_order(hierarchy: Hierarchy, mix: [Text], order: [Text]) {
@@ -73,6 +67,5 @@ proof fn ids_keep_too(hierarchy: Hierarchy, order: [Text], mix: [Text], lists: [
   if not every kind in mix { keeps(order, hierarchy.order_of(kind)) } { return }
   prove every i, list in lists { keeps(numbered(hierarchy, order), list) } by {
     prove keeps(order, hierarchy.order_of(mix[i]))
-    numbering_keeps_order(hierarchy, order, list)
   }
 }
