@@ -116,7 +116,7 @@ fn Hierarchy.demands_in_order(self, id: Id, link: Link) -> List<Demand> {
   demands
 }
 
-fn Hierarchy.demand(self, declaration: Declaration, link: Link) -> Demand {
+fn Hierarchy.demand(self, take declaration: Declaration, link: Link) -> Demand {
   proved require 0 <= link.first < @kinds.size and 0 <= link.second < @kinds.size
 
   Demand { declaration, first: @kinds.key_at(link.first), second: @kinds.key_at(link.second) }
