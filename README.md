@@ -24,6 +24,12 @@ fn main() {
     Console.print(step.handler)  // "write the address", and then "write the node"
   }
 
+  // A value can have several kinds at once, with no need to declare a kind for the mix.
+  kinds.declare("Draft")
+  on_save.add(kinds, "Draft", :main, "write a draft")
+  Console.print(kinds.mixed_order(["Quote", "Draft"]).join(" "))  // Quote Node Draft
+  Console.print(on_save.mixed_plan(kinds, ["Draft", "Quote"]).main[0].handler)  // "write a draft"
+
   // A plugin gets ahead of a handler by its name, whichever of the two is added first.
   on_save.add_named(kinds, "Node", :before, "core", "check the links")
   on_save.add_named(kinds, "Node", :before, "spell", "check the spelling", ahead_of: ["core"])
@@ -53,6 +59,7 @@ To build it as tmp/demo: `stet build demo/main.stet -o tmp/demo`.
 | `declare_all(declarations)` | Adds `Declaration { kind, parents }` values in any order, all or none. |
 | `Hierarchy.of(declarations)` | The same, for a new hierarchy. |
 | `order(kind)` | Returns the kind and its ancestors, from most specific to least. |
+| `mixed_order(mix)` | The same, for a list of kinds. See [Mixes](#mixes). |
 | `has(kind)`, `declarations()` | Say what has been declared. |
 
 A declaration that can't be added fails with a `Refusal`, which prints as a message. Its cases are
@@ -79,6 +86,7 @@ any value that can be copied, such as a case of your own variant or a named func
 | `remove_all(name)` | Removes that name from every kind and role, and returns how many went. |
 | `replace(kind, role, name, handler)` | Swaps a named handler's value, or fails with `UnknownHandler`. |
 | `plan(kinds, kind)` | Returns the `Plan` for a value of that kind. |
+| `mixed_plan(kinds, mix)` | The same, for a value that has each kind in a list. |
 | `added_to(kind, role)` | Returns a kind's own handlers in one role, most specific first. |
 
 A plan is four lists of `Step { kind, handler, name }`, where `name` is none if the handler has none.
@@ -117,6 +125,31 @@ The `ring` is a list of `Wish { by, first, second }`. Each says that the handler
 wishes to be ahead of or behind itself, or on both sides of one name, is refused at once, even if
 that name is absent.
 
+## Mixes
+
+A mix is the list of kinds of a value that has several at once. `mixed_order` returns its order, and
+`mixed_plan` returns the plan that follows that order. Neither declares anything.
+
+The kind that's listed first takes precedence: it comes with its ancestors, then the second comes
+with its ancestors, and so on. But a kind still comes before all of its ancestors, and each kind's
+own order is kept, so a kind waits for any that have to come before it. With the example's kinds:
+
+| Mix | Order | Why |
+|-|-|-|
+| Quote, Draft | Quote, Node, Draft | Each comes with its ancestors. |
+| Quote, Draft, Quote | Quote, Node, Draft | A kind counts where it's first listed. |
+| Quote, Draft, Node | Quote, Node, Draft | Node has already come with Quote. |
+| Quote, Draft, Link | Quote, Draft, Link, Node | A shared ancestor waits for all that inherit from it. |
+| Node, Quote | Quote, Node | An ancestor waits even if it's listed first. |
+
+An empty mix has an empty order, and a plan with no steps. Both calls fail with a `MixRefusal`, which
+prints as a message. It's the first that applies of:
+
+| Case | When |
+|-|-|
+| `:unknown_kind(kind)` | This is the first in the list that isn't declared. |
+| `:clash(mix, demands)` | The kinds' orders disagree, as those of `Citation(Quote, Link)` and `Bookmark(Link, Quote)` do. The `demands` go round in a ring, as in a `Clash`. |
+
 ## What's proved
 
 Orders:
@@ -153,6 +186,20 @@ Plans:
 - A kind's handlers meet every wish between two of them. No order that does so has a handler further
   ahead, unless it moves an older one.
 - `order`, `add` and `plan` fail just when the kind isn't declared.
+
+Mixes:
+- A mix's order has each listed kind and each of their ancestors once, and nothing else. It keeps
+  the own order of every kind in it, so none comes after one of its own parents.
+- Of the kinds that could come next, it takes the one from the earliest listed kind's order. So a
+  kind whose order has nothing in common with the others' comes, with all its ancestors, before
+  whatever only later kinds bring.
+- A mix's plan follows that order, just as a kind's plan follows the kind's, and fails just when the
+  order does.
+- A mix of one declared kind gets just that kind's order and plan.
+- A mix is only refused if a kind isn't declared, and then the first such is named, or if no order
+  could keep each kind's own. A clash's demands form a ring, and each is really made, for the reason
+  that it gives, by the declaration of a listed kind or of one of its ancestors.
+- Asking changes nothing, since both calls can only read the hierarchy and the handlers.
 
 Named handlers:
 - `add_named` refuses for the first reason that applies, and for no other. It refuses a handler for
@@ -193,6 +240,9 @@ the package's proofs.
 - Which problem is reported if there are several.
 - That if declarations ask for a parent's order of two kinds, a clash traces it to as few of them as
   it can. So parents that are listed far apart make one demand.
+- That a mix's order is each kind with its ancestors in turn, less repeats, whenever that keeps every
+  kind's own order. And that it's what a kind with those parents would get, unless one of them is
+  another's ancestor.
 - That a ring of wishes starts at the refused handler.
 - That `declarations()` is in the order in which they were accepted.
 - Handlers of other types, such as texts and functions.
@@ -206,6 +256,9 @@ their ancestors. [test/large.stet](test/large.stet) runs a tree of 200,000 kinds
 a chain 5,000 deep and a kind with 5,000 parents. Each takes under a second, and about 150 MB at most.
 Declaring a kind takes time in proportion to its parents times its ancestors, so one with 40,000
 parents takes a few seconds.
+
+A mix is ordered each time that you ask, in time in proportion to the list's size times the order's.
+A plan for 2,000 unrelated kinds takes about 10 ms, and one for 40,000 takes a few seconds.
 
 Adding or removing a named handler sorts that kind's handlers in that role again, so it takes time
 in proportion to them and their wishes. Adding 2,000 that each wish to be ahead of the last takes a

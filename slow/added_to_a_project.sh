@@ -20,6 +20,8 @@ diff - output.txt <<'END'
 Citation Quote Link Node
 write the address
 write the node
+Quote Node Draft
+write a draft
 fix the spelling
 check the links
 can't declare Odd(Node, Link): Link(Node) puts Link before its parent Node; Odd(Node, Link) lists Node before Link
