@@ -132,7 +132,8 @@ A mix is the list of kinds of a value that has several at once. `mixed_order` re
 
 The kind that's listed first takes precedence: it comes with its ancestors, then the second comes
 with its ancestors, and so on. But a kind still comes before all of its ancestors, and each kind's
-own order is kept, so a kind waits for any that have to come before it. With the example's kinds:
+own order is kept, so a kind waits for any that have to come before it. While it waits, later kinds
+go ahead of it, even unrelated ones. With the example's kinds:
 
 | Mix | Order | Why |
 |-|-|-|
@@ -141,6 +142,7 @@ own order is kept, so a kind waits for any that have to come before it. With the
 | Quote, Draft, Node | Quote, Node, Draft | Node has already come with Quote. |
 | Quote, Draft, Link | Quote, Draft, Link, Node | A shared ancestor waits for all that inherit from it. |
 | Node, Quote | Quote, Node | An ancestor waits even if it's listed first. |
+| Link, Draft, Citation | Draft, Citation, Quote, Link, Node | Link waits for Citation, so Draft overrides it. |
 
 An empty mix has an empty order, and a plan with no steps. Both calls fail with a `MixRefusal`, which
 prints as a message. It's the first that applies of:
@@ -170,42 +172,45 @@ Declaring:
 - `declarations()` has each accepted declaration once, with parents before their children.
 
 Refusals:
-- A refusal is of a declaration that was passed in, and what it says is true: the name is taken, or
+- A refusal names a declaration that was passed in, and what it says is true: the name is taken, or
   the parent is missing or listed twice, or there's a clash.
-- A clash's demands form a ring. Either it's a cycle of parents through the refused kind, or each
-  demand comes from the refused declaration or that of one of its ancestors.
+- A clash's demands form a ring. Either the refused kind would inherit from itself, or each demand
+  comes from the refused declaration or that of one of its ancestors.
 - Each demand is really made by its declaration, for the reason that it gives. It's only `:merged`
-  if that kind's order has it, no parent's does, and no chain of its own and its ancestors'
-  declarations and its parents' orders asks for it.
+  if C3 chose that order for that kind: it wasn't inherited, and the kind's declaration, its
+  ancestors' declarations and its parents' orders didn't force it between them.
 - A clash's `declarations()` are the refused one and then each other that makes a demand, once.
 
 Plans:
-- Each list of a plan has exactly the handlers that were added in its role to the kind and its
-  ancestors and haven't been removed, each as often as it was added, in the order given above. So no
-  wish moves a handler past another kind's. Each step has its handler's value and name.
-- A kind's handlers meet every wish between two of them. No order that does so has a handler further
-  ahead, unless it moves an older one.
+- Each list of a plan has every handler in that role of the kind and its ancestors, as often as it
+  was added, and no others. Each step has its handler's value and name.
+- The lists follow the kind's order, and the after handlers go the opposite way. So no wish moves a
+  handler past another kind's.
+- Within one kind and role, every wish between two handlers that are there is met. No handler could
+  stand further ahead without breaking a wish or moving an older handler.
 - `order`, `add` and `plan` fail just when the kind isn't declared.
 
 Mixes:
 - A mix's order has each listed kind and each of their ancestors once, and nothing else. It keeps
   the own order of every kind in it, so none comes after one of its own parents.
-- Of the kinds that could come next, it takes the one from the earliest listed kind's order. So a
-  kind whose order has nothing in common with the others' comes, with all its ancestors, before
-  whatever only later kinds bring.
+- Of the kinds that don't have to wait, the next is the one from the earliest listed kind's order.
+  So the first kind listed isn't always ahead of the others, as [Mixes](#mixes) shows.
+- If a listed kind isn't related to any other in the list, even by a shared ancestor, then it and
+  its ancestors come before all the kinds that are there only because of later ones.
 - A mix's plan follows that order, just as a kind's plan follows the kind's, and fails just when the
   order does.
 - A mix of one declared kind gets just that kind's order and plan.
-- A mix is only refused if a kind isn't declared, and then the first such is named, or if no order
-  could keep each kind's own. A clash's demands form a ring, and each is really made, for the reason
-  that it gives, by the declaration of a listed kind or of one of its ancestors.
+- If some of the kinds aren't declared, the refusal names the first of them. Otherwise a mix is only
+  refused if no order could keep each kind's own.
+- A clash's demands form a ring. Each is really made, for the reason that it gives, by the
+  declaration of a listed kind or of one of its ancestors.
 - Asking changes nothing, since both calls can only read the hierarchy and the handlers.
 
 Named handlers:
 - `add_named` refuses for the first reason that applies, and for no other. It refuses a handler for
   its wishes just when they contradict themselves, as above, or no order could meet everyone's.
-- A ring goes round once, and each of its wishes was made by the handler that it names. Either all
-  are the refused handler's own, or all are between handlers that would be there.
+- A ring goes round once, and each of its wishes was really made by the handler in its `by`. Either
+  all are the refused handler's own, or all are between handlers that would be there.
 - A refusal changes no kind's handlers or wishes. An accepted handler is the newest, and the others
   keep their values, their wishes and their order of age.
 - `remove` and `remove_all` take out just the handlers that they're asked to, and say how many.
@@ -218,8 +223,8 @@ Every call ends, and none panics.
 ### Where the proofs stop
 
 - They don't cover running out of memory, or how long a call takes.
-- Those about handlers are for Ints, and for the demo's handlers in the calls that it makes. The
-  code never looks inside a handler.
+- The rules about handlers and plans are proved for handlers that are Ints, and for the demo's in
+  the calls that it makes. Other types are only tested, but the code never looks inside a handler.
 - Those about `declare_all` and `Hierarchy.of` use Stet's model of Maps. So after a refused batch,
   the hash table that no code can see may differ.
 - A clash isn't always the smallest. Its ring is real, but fewer of its declarations may make
@@ -230,16 +235,17 @@ proving that again, or about half a minute if you use named handlers. `stet add`
 loops that "may not terminate", since they're in private modules, which can't say `must terminate`
 themselves. They're proved to end. You can rely on that by `claim terminates` on a function that
 calls the package, but Stet refuses `must terminate` on your whole program, since that doesn't use
-the package's proofs.
+the package's proofs. It also refuses `must not panic` in code that calls the package, so write
+`must only panic explicitly` there.
 
 ## What's only tested
 
 - That the rule of choice above is what others mean by C3. Orders are compared with a textbook
   version, and with Python's on 40,000 random declarations.
 - The words of each message, and the name in an `UnknownKind`.
-- Which problem is reported if there are several.
-- That if declarations ask for a parent's order of two kinds, a clash traces it to as few of them as
-  it can. So parents that are listed far apart make one demand.
+- Which problem is reported if a declaration or a batch has several.
+- That a clash explains each inherited order of two kinds by as few declarations as it can, where
+  declarations alone force that order. So parents that are listed far apart make one demand.
 - That a mix's order is each kind with its ancestors in turn, less repeats, whenever that keeps every
   kind's own order. And that it's what a kind with those parents would get, unless one of them is
   another's ancestor.
