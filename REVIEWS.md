@@ -36,3 +36,35 @@ The kinds are Node, Quote(Node), Link(Node), Citation(Quote, Link) and Draft.
 5. **Many wishes on one kind and role are slow to add.** If each handler wishes to be behind all the
    earlier ones, adding 500 takes 0.3 s, 1,000 take 2.5 s and 2,000 take 31 s. That's the growth that
    README.md gives, at a size that few users would have.
+
+## 2027-01-07, at 502c3de: no bug found
+
+### What was tried
+This review looked where the one above didn't, mostly at what README.md lists as only tested.
+- 600,000 random calls, on up to 60 kinds and 30 names, against a separate model. The printed message
+  of each of 47,000 clashes and 17,000 rings of wishes was read back, and was true. Each ring of
+  wishes started at the refused handler, and 10,000 inherited orders were each explained by the fewest
+  declarations. `declarations()`, `added_to` and both tested rules for a mix's order agreed too.
+- 150,000 of those calls in JavaScript and WebAssembly builds of a caller, with a chain of 3,000, a
+  cycle of 50,000 and odd names. Both printed just what the native build did.
+- Twelve types of handler, among them NaN, none, arrays, trees, functions with bound arguments and
+  another `Handlers`. Also arguments taken from the value that's being edited, a plan that's kept
+  through later changes, and copies edited in 64 tasks. valgrind found no bad access and no leak.
+- The older calls' speed, before and after mixes were added. test/large.stet shows no difference
+  beyond noise, and meets the README's times and memory.
+- Clashes with long explanations: a ring of 5,000 kinds, 1,000 choices of C3's over a deep base and
+  over a dense one, and an order traced through 1,500 choices. Also a 60 by 60 grid of kinds, a
+  million wishes about absent names, and 100,000 plugins loaded and unloaded. Each took about 1 s or
+  less.
+- `claim terminates` on a caller of batches, named handlers and `mixed_plan`, in another project. It's
+  proved, in about a minute.
+
+### For the owner to decide
+1. **A batch that uses a name twice is told that the kind is already declared.** With only Node
+   declared, `declare_all` of A(Node) and A() says "can't declare A(): A(Node) is already declared".
+   But the batch was refused, so `order("A")` then says "the kind A isn't declared". A caller that
+   takes `:already_declared` to mean that the kind is there would be wrong, unless it also asks `has`.
+   The claims allow this, and README.md only says that the name is taken. Should it have its own case?
+2. **A repeat in a mix costs as much as a new kind.** A kind whose order has 1,000 kinds, listed
+   100,000 times, takes 7 s and 1.5 GB to plan, though the answer is that of listing it once.
+   README.md gives that growth for time, but not for memory. Few users would have such a list.
