@@ -12,7 +12,7 @@
 5. A hierarchy or a mix is only called impossible if it is, and it comes back with declarations that really clash. Their demands form a ring, each is made by its declaration, and none is put down to C3 at a kind whose declaration and ancestors left it no choice.
 6. A refused declaration changes nothing, and an accepted one changes no earlier kind's order.
 7. A batch adds all of its kinds and no others, or none, and its order makes no difference to any kind's.
-8. Every call ends, and none panics.
+8. Every call ends, and none panics. A user can prove that of their own function that makes the call.
 9. No two handlers on one kind and in one role have the same name.
 10. Every plan meets every wish between two handlers that are there, on one kind and in one role, in whatever order they were added. A wish about a name that isn't there is kept, and has no effect.
 11. Where wishes leave a choice, the handler that was added first stands as far ahead as it can, then the one added second, and so on.

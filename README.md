@@ -236,7 +236,7 @@ loops that "may not terminate", since they're in private modules, which can't sa
 themselves. They're proved to end. You can rely on that by `claim terminates` on a function that
 calls the package, but Stet refuses `must terminate` on your whole program, since that doesn't use
 the package's proofs. It also refuses `must not panic` in code that calls the package, so write
-`must only panic explicitly` there.
+`must only panic explicitly` there, or `claim never panics` on a function that makes any of the calls.
 
 ## What's only tested
 
@@ -252,8 +252,10 @@ the package's proofs. It also refuses `must not panic` in code that calls the pa
 - That a ring of wishes starts at the refused handler.
 - That `declarations()` is in the order in which they were accepted.
 - Handlers of other types, such as texts and functions.
-- That the package can be added to another project and released there. After you change a proof, run
-  [slow/added_to_a_project.sh](slow/added_to_a_project.sh), which `stet test --scripts` leaves out.
+- That the package can be added to another project and released there, and that a caller's
+  `claim never panics` is proved there. After you change a proof, run
+  [slow/added_to_a_project.sh](slow/added_to_a_project.sh) and
+  [slow/callers_never_panic.sh](slow/callers_never_panic.sh), which `stet test --scripts` leaves out.
 
 ## Size
 

@@ -154,7 +154,10 @@ fn release(leaders: [Int], edit waits: [Int], edit ready: Heap<Int>) {
       == (old ready).items().count_of(item) - Int((old waits).get(item) == 0)
   }
 
-  for leader in leaders {
+  for done, leader in leaders {
+    // The proof here finds this by itself, but a user's proof of `claim never panics` doesn't.
+    invariant every item, count in waits { count >= leaders[done..].count_of(item) }
+
     waits[leader] -= 1
     if waits[leader] == 0 { ready.push(leader, is_higher) }
   }
