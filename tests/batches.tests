@@ -50,6 +50,45 @@ test "a refused batch leaves none of its kinds behind" {
   panic("the batch was accepted")
 }
 
+fn refusal_of(edit kinds: Hierarchy, batch: Str) -> Refusal {
+  kinds.declare_all(parse(batch)) catch refusal { return refusal }
+  panic("the batch was accepted")
+}
+
+test "a batch that uses a new name twice isn't told that the kind is declared" {
+  var kinds = hierarchy("Node")
+  refusal = refusal_of(edit kinds, "A Node; B A; A")
+  expect "{refusal}" == "can't declare A(): the batch also has A(Node)"
+  expect not kinds.has("A") and not kinds.has("B")
+}
+
+test "a new hierarchy can't have even the same declaration twice" {
+  _ = Hierarchy.of(parse("A; A")) catch refusal {
+    expect "{refusal}" == "can't declare A(): the batch also has A()"
+    return
+  }
+
+  panic("the batch was accepted")
+}
+
+test "a kind that was there before is already declared, even if the batch has it twice" {
+  var kinds = hierarchy("Node; Quote Node; Draft; Locked")
+  refusal = refusal_of(edit kinds, "Quote Draft; Quote Locked")
+  expect "{refusal}" == "can't declare Quote(Draft): Quote(Node) is already declared"
+}
+
+test "of a batch's names that are taken or used twice, the first is reported, before all else" {
+  var kinds = hierarchy("Node")
+  (batch, refused): (Str, Str) = each(
+    ("A Nobody; A Node; Node A; A A", "A(Node)"),
+    ("A Nobody; Node A; A Node", "Node(A)"),
+    ("A; B B; B A; A B", "B(A)"),
+  )
+
+  refusal = refusal_of(edit kinds, batch)
+  expect "{refusal}".starts_with("can't declare {refused}: ")
+}
+
 test "the order of a batch makes no difference" (seed: u64) {
   var rng = random.new(seed), parents_of = Map<Text, List<Text>>(), batch = List<Declaration>()
   for number in 0..rng.below(9) {
