@@ -22,6 +22,7 @@
 15. In a mix, the kind that's listed first comes with its ancestors, then the second, and so on, as far as rules 1 and 2 allow. The next in its order is always from the earliest listed kind that has one free to come. A kind that's listed twice counts where it's first listed.
 16. A mix of one kind gets just the order and the plan that the kind gets.
 17. Asking about a mix declares no kind and changes no later answer, whether it succeeds or fails.
+18. A kind is only called already declared if it was declared before the call.
 
 ## Other rules
 - Any text is a kind's name or a handler's, even an empty one, and names are compared byte for byte. An empty name isn't the same as no name.

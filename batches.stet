@@ -164,9 +164,8 @@ pub spec fn Hierarchy.could_take(self, batch: [Declaration]) -> Bool {
 // with kinds of the batch, so it's one that arises once some of those have been declared.
 pub spec fn Hierarchy.justifies_refusing(self, batch: [Declaration], refusal: Refusal) -> Bool {
   match refusal {
-    :already_declared(existing, refused) => batch.has(refused)
-      and existing.kind == refused.kind
-      and (@has_declaration(existing) or is_before(batch, existing, refused))
+    :already_declared(existing, refused) =>
+      batch.has(refused) and existing.kind == refused.kind and @has_declaration(existing)
     :unknown_parent(refused, parent) => batch.has(refused)
       and refused.parents.has(parent)
       and not @has(parent)

@@ -172,11 +172,8 @@ fn check_refusal(
   wanted: Map<Text, List<Text>>,
 ) {
   match refusal {
-    :already_declared(existing, refused) => {
-      at = batch.find_last_where(other => other == refused) else panic("it isn't in the batch")
-      expect existing.kind == refused.kind
-      expect before.has(existing) or batch[..at].has(existing)
-    }
+    :already_declared(existing, refused) =>
+      expect batch.has(refused) and existing.kind == refused.kind and before.has(existing)
     :unknown_parent(declaration, parent) =>
       expect batch.has(declaration) and declaration.parents.has(parent) and not wanted.has(parent)
     :repeated_parent(declaration, parent) =>
