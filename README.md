@@ -63,8 +63,10 @@ To build it as tmp/demo: `stet build demo/main.stet -o tmp/demo`.
 | `has(kind)`, `declarations()` | Say what has been declared. |
 
 A declaration that can't be added fails with a `Refusal`, which prints as a message. Its cases are
-`:already_declared`, `:unknown_parent`, `:repeated_parent` and `:clash`. `order`, `add` and `plan` fail
-with `UnknownKind` if their kind isn't declared.
+`:already_declared`, `:repeated_kind`, `:unknown_parent`, `:repeated_parent` and `:clash`. A kind is
+only `:already_declared` if it was there before the call. A batch that uses a new name twice gets
+`:repeated_kind(earlier, later)`, with both declarations. `order`, `add` and `plan` fail with
+`UnknownKind` if their kind isn't declared.
 
 A `Clash` means that no order is possible, whether parents disagree or a kind inherits from itself.
 Its `declarations()` are the refused one and those that it clashes with, which may be far up the
@@ -172,8 +174,9 @@ Declaring:
 - `declarations()` has each accepted declaration once, with parents before their children.
 
 Refusals:
-- A refusal names a declaration that was passed in, and what it says is true: the name is taken, or
-  the parent is missing or listed twice, or there's a clash.
+- A refusal names a declaration that was passed in, and what it says is true: the kind was declared
+  before the call, or it wasn't and the batch has it twice, or the parent is missing or listed twice,
+  or there's a clash.
 - A clash's demands form a ring. Either the refused kind would inherit from itself, or each demand
   comes from the refused declaration or that of one of its ancestors.
 - Each demand is really made by its declaration, for the reason that it gives. It's only `:merged`

@@ -76,7 +76,7 @@ fn Hierarchy.index_batch(self, batch: [Declaration]) -> Map<Text, Int> fails Ref
 
     @refuse_if_declared(declaration)
     if positions.put(declaration.kind, position) is some(earlier) {
-      fail :already_declared(batch[earlier], declaration)
+      fail :repeated_kind(batch[earlier], declaration)
     }
   }
 
@@ -166,6 +166,8 @@ pub spec fn Hierarchy.justifies_refusing(self, batch: [Declaration], refusal: Re
   match refusal {
     :already_declared(existing, refused) =>
       batch.has(refused) and existing.kind == refused.kind and @has_declaration(existing)
+    :repeated_kind(earlier, later) =>
+      is_before(batch, earlier, later) and earlier.kind == later.kind and not @has(later.kind)
     :unknown_parent(refused, parent) => batch.has(refused)
       and refused.parents.has(parent)
       and not @has(parent)

@@ -33,9 +33,11 @@ Declaration is Shown {
   fn text(self) -> Text { "{@kind}({@parents.join(", ")})" }
 }
 
-// Why a declaration was refused.
+// Why a declaration was refused. A kind is only already declared if it was there before the call. A
+// new one that a batch has twice is repeated.
 pub type Refusal =
   | already_declared(existing: Declaration, refused: Declaration)
+  | repeated_kind(earlier: Declaration, later: Declaration)
   | unknown_parent(declaration: Declaration, parent: Text)
   | repeated_parent(declaration: Declaration, parent: Text)
   | clash(Clash)
@@ -45,6 +47,7 @@ Refusal is Shown {
     match self {
       :already_declared(existing, refused) =>
         "can't declare {refused}: {existing} is already declared"
+      :repeated_kind(earlier, later) => "can't declare {later}: the batch also has {earlier}"
       :unknown_parent(declaration, parent) =>
         "can't declare {declaration}: its parent {parent} isn't declared"
       :repeated_parent(declaration, parent) =>
@@ -292,6 +295,7 @@ pub spec fn Hierarchy.justifies(self, refusal: Refusal, declaration: Declaration
   match refusal {
     :already_declared(existing, refused) =>
       refused == declaration and existing.kind == refused.kind and @has_declaration(existing)
+    :repeated_kind(_, _) => false  // That takes a batch.
     :unknown_parent(refused, parent) => refused == declaration
       and refused.parents.has(parent)
       and parent != refused.kind

@@ -30,7 +30,7 @@ test "a refused batch leaves none of its kinds behind" {
   (batch, message): (Str, Str) = each(
     ("C B; D C; E X", "can't declare E(X): its parent X isn't declared"),
     ("C B; D C C", "can't declare D(C, C): it lists C twice"),
-    ("C B; C A", "can't declare C(A): C(B) is already declared"),
+    ("C B; C A", "can't declare C(A): the batch also has C(B)"),
     ("C B; B C", "can't declare B(C): B(A) is already declared"),
     ("C B; D D", "can't declare D(D): D(D) puts D before its parent D"),
     (
@@ -59,6 +59,8 @@ test "a batch that uses a new name twice isn't told that the kind is declared" {
   var kinds = hierarchy("Node")
   refusal = refusal_of(edit kinds, "A Node; B A; A")
   expect "{refusal}" == "can't declare A(): the batch also has A(Node)"
+  expect refusal
+    == :repeated_kind(Declaration { kind: "A", parents: ["Node"] }, Declaration { kind: "A" })
   expect not kinds.has("A") and not kinds.has("B")
 }
 
@@ -174,6 +176,10 @@ fn check_refusal(
   match refusal {
     :already_declared(existing, refused) =>
       expect batch.has(refused) and existing.kind == refused.kind and before.has(existing)
+    :repeated_kind(earlier, later) => {
+      expect model.is_before(batch, earlier, later) and earlier.kind == later.kind
+      expect not before.any(existing => existing.kind == later.kind)
+    }
     :unknown_parent(declaration, parent) =>
       expect batch.has(declaration) and declaration.parents.has(parent) and not wanted.has(parent)
     :repeated_parent(declaration, parent) =>
