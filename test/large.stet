@@ -16,6 +16,7 @@ fn main() {
   timed("a mix of 2,000 kinds", () => wide_mix(2_000))
   timed("a mix of a whole chain of 2,000, root first", () => mixed_chain(2_000))
   timed("a mix of two kinds that list 5,000 parents both ways", () => clashing_mix(5_000))
+  timed("a mix that has one deep kind 100,000 times", () => repeated_kind(100_000))
 }
 
 fn timed<E>(name: Str, run: fn() fails E) {
@@ -179,4 +180,15 @@ fn clashing_mix(count: Size) {
   }
 
   check(false)
+}
+
+fn repeated_kind(times: Size) {
+  start = Clock.monotonic()
+  kinds = numbered(1_000, i => [i - 1])
+  var handlers = Handlers<Int>.new()
+  handlers.add(kinds, "0", :main, 1)
+  check(
+    handlers.mixed_plan(kinds, List.filled_by(times, _ => "999")) == handlers.plan(kinds, "999")
+  )
+  check(Clock.monotonic() - start < 1s)
 }
