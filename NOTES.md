@@ -23,6 +23,7 @@
 16. A mix of one kind gets just the order and the plan that the kind gets.
 17. Asking about a mix declares no kind and changes no later answer, whether it succeeds or fails.
 18. A kind is only called already declared if it was declared before the call.
+19. Leaving the repeats out of a mix never changes its order or its plan, or whether it's refused.
 
 ## Other rules
 - Any text is a kind's name or a handler's, even an empty one, and names are compared byte for byte. An empty name isn't the same as no name.

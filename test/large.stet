@@ -2,6 +2,7 @@
 // slow.
 
 import lineage { Declaration, Handlers, Hierarchy }
+import random
 
 fn main() {
   timed("a tree of 200,000", () => tree(200_000))
@@ -16,13 +17,16 @@ fn main() {
   timed("a mix of 2,000 kinds", () => wide_mix(2_000))
   timed("a mix of a whole chain of 2,000, root first", () => mixed_chain(2_000))
   timed("a mix of two kinds that list 5,000 parents both ways", () => clashing_mix(5_000))
+  timed("30 drawn mixes, each with 100,000 repeats", () => drawn_repeats(100_000))
   timed("a mix that has one deep kind 100,000 times", () => repeated_kind(100_000))
 }
 
-fn timed<E>(name: Str, run: fn() fails E) {
+fn timed<E>(name: Str, run: fn() fails E) { Console.print("{name}: {time_of(run).ms()} ms") }
+
+fn time_of<E>(run: fn() fails E) -> Duration {
   start = Clock.monotonic()
   run()
-  Console.print("{name}: {(Clock.monotonic() - start).ms()} ms")
+  Clock.monotonic() - start
 }
 
 fn check(is_right: Bool) {
@@ -180,6 +184,34 @@ fn clashing_mix(count: Size) {
   }
 
   check(false)
+}
+
+// Whatever is repeated and wherever, and whether or not the mix is refused, a repeat costs about as
+// much as looking up its name.
+fn drawn_repeats(count: Size) {
+  var kinds = numbered(1_000, i => [i - 1]), rng = random.new(1)
+  kinds.declare("other")
+  kinds.declare("left", ["999", "other"])
+  kinds.declare("right", ["other", "999"])
+  handlers = Handlers<Int>.new()
+  var names: List<Text> = ["0", "500", "999", "other", "left", "right", "nobody"]
+  for _ in 0..30 {
+    rng.shuffle(edit names)
+    once = names[..1 + rng.below(4)]
+    mix = List.filled_by(once.size + count, _ => copy once[rng.below(once.size)])
+    fair = time_of(() => {
+      ask_about(kinds, handlers, once)
+      check(mix.count(kind => kinds.has(kind)) == mix.size - mix.count(kind => kind == "nobody"))
+    })
+
+    // The margin is for a busy machine. Merging each repeat's order takes several times as long.
+    check(time_of(() => ask_about(kinds, handlers, mix)) < fair * 20 + 250ms)
+  }
+}
+
+fn ask_about(kinds: Hierarchy, handlers: Handlers<Int>, mix: [Text]) {
+  _ = kinds.mixed_order(mix) catch _ {}
+  _ = handlers.mixed_plan(kinds, mix) catch _ {}
 }
 
 fn repeated_kind(times: Size) {

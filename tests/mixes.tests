@@ -127,8 +127,9 @@ test "a mix with no order has no plan, and asking for one declares nothing" {
   expect handlers.mixed_plan(disagreeing, ["Citation", "Bookmark"]) fails :clash(_, _)
 }
 
-test "mixes match a plain model, and a clash is a ring of their own demands" (seed: u64) {
-  var rng = random.new(seed), drawn = Hierarchy.new(), accepted = Map<Text, List<Text>>()
+// Returns a hierarchy of up to 12 kinds, and each one's parents.
+fn random_hierarchy(edit rng: random.Rng) -> (Hierarchy, Map<Text, List<Text>>) {
+  var drawn = Hierarchy.new(), accepted = Map<Text, List<Text>>()
   for number in 0..12 {
     var declaration = random_declaration(edit rng, "k{number}", accepted.keys())
     declaration.parents.truncate(number / 3)
@@ -136,6 +137,37 @@ test "mixes match a plain model, and a clash is a ring of their own demands" (se
     accepted[declaration.kind] = declaration.parents
   }
 
+  (drawn, accepted)
+}
+
+test "leaving out the repeats changes no order or plan, or whether a mix is refused" (seed: u64) {
+  var rng = random.new(seed), handlers = Handlers<Int>.new()
+  (drawn, accepted) = random_hierarchy(edit rng)
+  for kind, _ in accepted {
+    for role in Role.all { handlers.add(drawn, kind, role, 0) }
+  }
+
+  for _ in 0..10 {
+    // These include the names of any kinds that were refused.
+    mix = List.filled_by(rng.below(12), _ => "k{rng.below(12)}")
+    once = Set.of(mix).into_list()
+    expected = drawn.mixed_order(once) catch refusal {
+      expect refusal_of(drawn, mix) == match refusal {
+        :unknown_kind(kind) => MixRefusal.unknown_kind(kind)
+        :clash(_, demands) => MixRefusal.clash(mix, demands)
+      }
+
+      continue
+    }
+
+    expect drawn.mixed_order(mix) == expected
+    expect handlers.mixed_plan(drawn, mix) == handlers.mixed_plan(drawn, once)
+  }
+}
+
+test "mixes match a plain model, and a clash is a ring of their own demands" (seed: u64) {
+  var rng = random.new(seed)
+  (drawn, accepted) = random_hierarchy(edit rng)
   for _ in 0..10 {
     mix = List.filled_by(rng.below(6), _ => copy accepted.key_at(rng.below(accepted.size)))
     orders = mix.map(kind => model.order(accepted, kind) else panic("it was accepted"))
