@@ -268,8 +268,10 @@ a chain 5,000 deep and a kind with 5,000 parents. Each takes under a second, and
 Declaring a kind takes time in proportion to its parents times its ancestors, so one with 40,000
 parents takes a few seconds.
 
-A mix is ordered each time that you ask, in time in proportion to the list's size times the order's.
-A plan for 2,000 unrelated kinds takes about 10 ms, and one for 40,000 takes a few seconds.
+A mix is ordered each time that you ask, in time in proportion to the number of different kinds in
+the list times the order's size, and with memory for a copy of each one's order. A plan for 2,000
+unrelated kinds takes about 10 ms, and one for 40,000 takes a few seconds. A repeat costs about as
+much as looking up its name.
 
 Adding or removing a named handler sorts that kind's handlers in that role again, so it takes time
 in proportion to them and their wishes. Adding 2,000 that each wish to be ahead of the last takes a

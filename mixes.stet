@@ -53,7 +53,7 @@ pub fn Hierarchy.mixed_order(self, mix: [Text]) -> List<Text> fails MixRefusal {
     }
   }
 
-  ids = @find_kinds(mix)
+  ids = Set.of(@find_kinds(mix)).into_list()
 
   // Unlike a list of parents, the mix itself isn't merged in. That would only matter if it listed
   // a kind and one of its ancestors, and then the kind's own order says where the ancestor goes.
