@@ -44,6 +44,9 @@ pub fn Hierarchy.mixed_order(self, mix: [Text]) -> List<Text> fails MixRefusal {
     }
   }
 
+  // Listing stricter forms of the first kind never lets an unrelated kind override it.
+  claim if succeeds and @family_stands_apart(mix) { @has_family_first(result, mix) }
+
   claim if fails refusal { @justifies_for_mix(refusal, mix) }
 
   // Declared kinds are only refused if no order at all would keep each one's own.
@@ -135,6 +138,24 @@ pub spec fn Hierarchy.orders_of(self, mix: [Text]) -> [List<Text>] {
   claim result.size == mix.size and every i, kind in mix { result[i] == @order_of(kind) }
 
   mix.map(kind => @order_of(kind))
+}
+
+// A mix's first family is its first kind, that one's listed descendants, and all their ancestors.
+pub spec fn Hierarchy.is_in_family(self, mix: [Text], kind: Text) -> Bool {
+  any heir in mix { @order_of(heir).has(mix[0]) and @order_of(heir).has(kind) }
+}
+
+// No other listed kind is related to that family, even by a shared ancestor.
+pub spec fn Hierarchy.family_stands_apart(self, mix: [Text]) -> Bool {
+  every other in mix, kind in @order_of(other) {
+    if @is_in_family(mix, kind) { @order_of(other).has(mix[0]) }
+  }
+}
+
+pub spec fn Hierarchy.has_family_first(self, order: [Text], mix: [Text]) -> Bool {
+  every j, later in order, i in 0..j {
+    if @is_in_family(mix, later) { @is_in_family(mix, order[i]) }
+  }
 }
 
 // The refusal is for the first reason that applies, and what it says is true.

@@ -165,6 +165,24 @@ test "leaving out the repeats changes no order or plan, or whether a mix is refu
   }
 }
 
+test "a stricter form of a listed kind changes nothing else, anywhere after it" (seed: u64) {
+  var rng = random.new(seed)
+  (drawn, accepted) = random_hierarchy(edit rng)
+  for _ in 0..10 {
+    mix = List.filled_by(1 + rng.below(6), _ => copy accepted.key_at(rng.below(accepted.size)))
+    before = drawn.mixed_order(mix) catch :clash(_, _) { continue }
+    for at, kind in mix {
+      // With another descendant in the list, the kind would be a shared ancestor, and have to wait.
+      if mix.any(other => drawn.order(other)[1..].has(kind)) { continue }
+
+      var trial = copy drawn, longer = copy mix
+      trial.declare("stricter", [kind])
+      longer.insert(at + 1 + rng.below(mix.size - at), "stricter")
+      expect trial.mixed_order(longer).filter(other => other != "stricter") == before
+    }
+  }
+}
+
 test "mixes match a plain model, and a clash is a ring of their own demands" (seed: u64) {
   var rng = random.new(seed)
   (drawn, accepted) = random_hierarchy(edit rng)
