@@ -1,8 +1,7 @@
 # Notes
 
 ## Open questions about the spec
-- In a mix, which is a list of kinds, the ticket has each kind come with its ancestors before the next kind does. For `[Quote, Link]` that's Quote, Node, Link, which puts Node before its own child and breaks rule 1. The rule is kept: a shared ancestor waits, so the order is Quote, Link, Node. Is that what's wanted?
-- `[Node, Quote]` lists a kind before its own child, so the first can't take precedence. It gets Quote, Node, since a value can well be both. Should it be refused instead, as declaring `Mix(Node, Quote)` is?
+None.
 
 ## Rules that must always hold
 1. A kind comes before all of its ancestors, in its own order, in every descendant's and in every mix's.
@@ -19,7 +18,7 @@
 12. A ring that's reported is made of real wishes, and has no others. Wishes that can all be met are never refused, and a refused handler changes nothing. A handler's wishes can never be met if they put it ahead of or behind itself, or on both sides of one name, even an absent one.
 13. After a removal, every plan is just as if the other accepted handlers had been added without that one.
 14. Replacing a handler's value changes nothing else.
-15. In a mix, the kind that's listed first comes with its ancestors, then the second, and so on, as far as rules 1 and 2 allow. The next in its order is always from the earliest listed kind that has one free to come. A kind that's listed twice counts where it's first listed.
+15. A mix is a list of kinds, which are taken from left to right, less repeats. One that has any of its own ancestors among those already taken goes just before the first of them, and any other goes last. In the list that results, the first kind comes with its ancestors, then the second, and so on, as far as rules 1 and 2 allow. The next in the mix's order is always from the earliest kind in that list that has one free to come.
 16. A mix of one kind gets just the order and the plan that the kind gets.
 17. Asking about a mix declares no kind and changes no later answer, whether it succeeds or fails.
 18. A kind is only called already declared if it was declared before the call.

@@ -132,10 +132,14 @@ that name is absent.
 A mix is the list of kinds of a value that has several at once. `mixed_order` returns its order, and
 `mixed_plan` returns the plan that follows that order. Neither declares anything.
 
-The kind that's listed first takes precedence: it comes with its ancestors, then the second comes
-with its ancestors, and so on. But a kind still comes before all of its ancestors, and each kind's
-own order is kept, so a kind waits for any that have to come before it. While it waits, later kinds
-go ahead of it, even unrelated ones. With the example's kinds:
+The list is first put in order of precedence. Its kinds are taken from left to right, leaving out
+repeats. One that has any of its own ancestors among those already taken goes just before the first
+of them, as they stand by then, and any other goes last. So with `Sealed(Locked)`, the mix Locked,
+Draft, Sealed counts as Sealed, Locked, Draft, and the lock still overrides the draft.
+
+In that list, the first kind comes with its ancestors, then the second comes with its ancestors, and
+so on. But a kind still comes before all of its ancestors, and each kind's own order is kept, so a
+shared ancestor waits for all that inherit from it. With the example's kinds, and `Pull(Quote)`:
 
 | Mix | Order | Why |
 |-|-|-|
@@ -143,8 +147,14 @@ go ahead of it, even unrelated ones. With the example's kinds:
 | Quote, Draft, Quote | Quote, Node, Draft | A kind counts where it's first listed. |
 | Quote, Draft, Node | Quote, Node, Draft | Node has already come with Quote. |
 | Quote, Draft, Link | Quote, Draft, Link, Node | A shared ancestor waits for all that inherit from it. |
-| Node, Quote | Quote, Node | An ancestor waits even if it's listed first. |
-| Link, Draft, Citation | Draft, Citation, Quote, Link, Node | Link waits for Citation, so Draft overrides it. |
+| Link, Draft, Citation | Citation, Quote, Link, Node, Draft | Citation goes just before its ancestor Link. |
+| Quote, Node, Draft, Link | Quote, Link, Node, Draft | Link goes just before its ancestor Node. |
+| Link, Draft, Citation, Pull | Citation, Draft, Pull, Quote, Link, Node | Quote waits for Pull, and Link for Quote. |
+
+**A later kind can still go ahead of an earlier one that's waiting for a shared ancestor,** even if
+the two are unrelated, as Draft goes ahead of Link in the last row. An ancestor that isn't listed is
+overtaken in the same way. If Sealed and Frozen both inherit from Locked, then Sealed, Draft, Frozen
+has Draft before Locked. List Locked first to keep it ahead.
 
 An empty mix has an empty order, and a plan with no steps. Both calls fail with a `MixRefusal`, which
 prints as a message. It's the first that applies of:
@@ -152,7 +162,7 @@ prints as a message. It's the first that applies of:
 | Case | When |
 |-|-|
 | `:unknown_kind(kind)` | This is the first in the list that isn't declared. |
-| `:clash(mix, demands)` | The kinds' orders disagree, as those of `Citation(Quote, Link)` and `Bookmark(Link, Quote)` do. The `demands` go round in a ring, as in a `Clash`. |
+| `:clash(mix, demands)` | The kinds' orders disagree, as those of `Citation(Quote, Link)` and `Bookmark(Link, Quote)` do. The `demands` go round in a ring, as in a `Clash`, and `mix` is the list as it was given. |
 
 ## What's proved
 

@@ -19,8 +19,9 @@ MixRefusal is Shown {
 // Returns each of the kinds and their ancestors once, from most specific to least. The first kind
 // comes with its ancestors, then the second, and so on, except that a kind waits for any that a
 // listed kind's order puts before it. So a shared ancestor comes after all that inherit from it.
+// A kind that's listed after its own ancestor counts as listed just before it.
 pub fn Hierarchy.mixed_order(self, mix: [Text]) -> List<Text> fails MixRefusal {
-  spec orders = @orders_of(mix)
+  spec orders = @orders_of(@by_precedence(mix))
 
   claim if succeeds { mix.all(kind => @has(kind)) and is_c3_merge(result, orders) }
   claim if mix.size == 1 and @has(mix[0]) { succeeds and result == @order_of(mix[0]) }
@@ -39,7 +40,7 @@ pub fn Hierarchy.mixed_order(self, mix: [Text]) -> List<Text> fails MixRefusal {
   // A kind that's related to none of the others comes, with all its ancestors, before whatever only
   // later ones bring.
   claim if succeeds {
-    every i in 0..mix.size {
+    every i in 0..orders.size {
       if c3.is_unshared(orders, i) { c3.goes_in_turn(result, orders, i) }
     }
   }
@@ -56,7 +57,7 @@ pub fn Hierarchy.mixed_order(self, mix: [Text]) -> List<Text> fails MixRefusal {
     }
   }
 
-  ids = Set.of(@find_kinds(mix)).into_list()
+  ids = @rank(@find_kinds(mix))
 
   // Unlike a list of parents, the mix itself isn't merged in. That would only matter if it listed
   // a kind and one of its ancestors, and then the kind's own order says where the ancestor goes.
@@ -101,6 +102,28 @@ fn Hierarchy.find_kinds(self, mix: [Text]) -> List<Id> fails MixRefusal {
   ids
 }
 
+// Leaves out repeats, and puts each kind just before the first of its ancestors so far, or else
+// last. An ancestor has to wait for the kind, and later kinds would otherwise go ahead meanwhile.
+fn Hierarchy.rank(self, ids: [Id]) -> List<Id> {
+  var seen = Set<Id>(), ranked = List<Id>()
+  for id in ids {
+    if seen.has(id) { continue }
+
+    // Most kinds have no ancestor in the list, and so needn't search it.
+    order = @kinds.value_at(id).order
+    var at = ranked.size
+    if order.any(ancestor => seen.has(ancestor)) {
+      ancestors = Set.of(order)
+      at = ranked.find_where(other => ancestors.has(other)) else panic("one was seen")
+    }
+
+    ranked.insert(at, id)
+    seen.add(id)
+  }
+
+  ranked
+}
+
 // The sources of the ring's links are positions in `ids`.
 fn Hierarchy.explain_mix(self, ids: [Id], ring: [Link]) -> List<Demand> {
   spec names = @kinds.keys()
@@ -133,6 +156,15 @@ fn Hierarchy.explain_mix(self, ids: [Id], ring: [Link]) -> List<Demand> {
 }
 
 // The claims above are written in terms of these definitions, which are never compiled.
+
+// The list that the rules of precedence speak of.
+pub spec fn Hierarchy.by_precedence(self, mix: [Text]) -> [Text] {
+  kind = mix.last() else return []
+  taken = @by_precedence(mix[..mix.size - 1])
+  if taken.has(kind) { return taken }
+  at = taken.find_where(other => @order_of(kind).has(other)) else taken.size
+  taken[..at] + [kind] + taken[at..]
+}
 
 pub spec fn Hierarchy.orders_of(self, mix: [Text]) -> [List<Text>] {
   claim result.size == mix.size and every i, kind in mix { result[i] == @order_of(kind) }

@@ -16,6 +16,7 @@ fn main() {
   timed("10 named handlers among 200,000", () => few_named(200_000))
   timed("a mix of 2,000 kinds", () => wide_mix(2_000))
   timed("a mix of a whole chain of 2,000, root first", () => mixed_chain(2_000))
+  timed("a mix of a root, a stranger and 5,000 children", () => mixed_children(5_000))
   timed("a mix of two kinds that list 5,000 parents both ways", () => clashing_mix(5_000))
   timed("30 drawn mixes, each with 100,000 repeats", () => drawn_repeats(100_000))
   timed("a mix that has one deep kind 100,000 times", () => repeated_kind(100_000))
@@ -167,11 +168,20 @@ fn wide_mix(size: Size) {
   check(Clock.monotonic() - start < 10s)
 }
 
-// Each kind has to wait for all that are listed after it.
+// Each kind goes ahead of all that are listed before it.
 fn mixed_chain(size: Size) {
   kinds = numbered(size, i => [i - 1])
   mix = List.filled_by(size, i => "{i}")
   check(kinds.mixed_order(mix) == mix.reversed())
+}
+
+// Each child goes just before the root, which is behind all the earlier children.
+fn mixed_children(count: Size) {
+  var kinds = numbered(count + 1, _ => [0])
+  kinds.declare("stranger")
+  children = List.filled_by(count, i => "{i + 1}")
+  ends: List<Text> = ["0", "stranger"]
+  check(kinds.mixed_order(ends + children) == children + ends)
 }
 
 fn clashing_mix(count: Size) {

@@ -42,9 +42,9 @@ test "a shared ancestor waits for all that inherit from it" {
   expect order("Link Draft Quote") == "Link Draft Tracked Quote Node"
 }
 
-test "a kind that's listed before its own descendant waits for it" {
+test "a kind that's listed before its own descendant comes after it" {
   expect order("Node Quote") == "Quote Node"
-  expect order("Node Locked Quote") == "Locked Quote Node"
+  expect order("Node Locked Quote") == "Quote Node Locked"
   expect order("Link Quote Citation") == "Citation Quote Link Node"
 }
 
@@ -188,8 +188,13 @@ test "mixes match a plain model, and a clash is a ring of their own demands" (se
   (drawn, accepted) = random_hierarchy(edit rng)
   for _ in 0..10 {
     mix = List.filled_by(rng.below(6), _ => copy accepted.key_at(rng.below(accepted.size)))
-    orders = mix.map(kind => model.order(accepted, kind) else panic("it was accepted"))
+    ranked = model.by_precedence(accepted, mix)
+    orders = ranked.map(kind => model.order(accepted, kind) else panic("it was accepted"))
+
+    // Moving kinds in the list refuses no more mixes, and no fewer.
+    as_given = model.merge(mix.map(kind => drawn.order(kind)))
     expected = model.merge(orders) else {
+      expect as_given is none
       :clash(listed, demands) = refusal_of(drawn, mix) else panic("they're all declared")
       expect listed == mix
       for demand in demands {
@@ -201,7 +206,13 @@ test "mixes match a plain model, and a clash is a ring of their own demands" (se
       continue
     }
 
-    expect drawn.mixed_order(mix) == expected
+    expect drawn.mixed_order(mix) == expected and as_given is not none
+
+    // And it changes nothing unless a kind is listed before its own descendant.
+    once = Set.of(mix).into_list()
+    if not once.any(kind => drawn.order(kind).any(other => model.is_before(once, other, kind))) {
+      expect as_given == expected
+    }
 
     // Taking each kind with its ancestors in turn is the answer, unless it breaks a kind's order.
     in_turn = Set.of(orders.flat_map(its_order => copy its_order)).into_list()
@@ -212,7 +223,7 @@ test "mixes match a plain model, and a clash is a ring of their own demands" (se
     // It's also what a kind with these parents gets, unless one of them is another's ancestor.
     if not mix.any(kind => orders.any(its_order => its_order[1..].has(kind))) {
       var trial = copy drawn
-      trial.declare("made up", Set.of(mix).into_list())
+      trial.declare("made up", once)
       expect expected == trial.order("made up")[1..]
     }
   }

@@ -25,6 +25,20 @@ pub fn order(parents_of: Map<Text, List<Text>>, kind: Str) -> List<Text>? {
   whole
 }
 
+// Takes a mix's kinds from left to right, less repeats. One that has ancestors among those taken
+// goes just before the first of them, and any other goes last.
+pub fn by_precedence(parents_of: Map<Text, List<Text>>, mix: [Text]) -> List<Text> {
+  var taken = List<Text>()
+  for i, kind in mix {
+    if mix[..i].has(kind) { continue }
+    ancestors = order(parents_of, kind) else panic("a listed kind has an order")
+    places = ancestors.filter_map(ancestor => taken.find(ancestor))
+    taken.insert(places.min() else taken.size, kind)
+  }
+
+  taken
+}
+
 pub fn is_before<T: Equal + Copy + Owned>(list: [T], first: T, second: T) -> Bool {
   list.find(first) is some(at) and list[at + 1..].has(second)
 }

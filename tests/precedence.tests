@@ -58,4 +58,6 @@ test "a refusal is of the list as it was given" {
 test "a later kind can still go ahead of one that's waiting for a shared ancestor" {
   expect order("Quote Node Draft Link") == "Quote Link Node Draft"
   expect order("Link Draft Citation Pull") == "Citation Draft Pull Quote Link Node"
+  expect order("Sealed Draft Frozen") == "Sealed Draft Frozen Locked"
+  expect order("Locked Sealed Draft Frozen") == "Sealed Frozen Locked Draft"
 }
