@@ -94,6 +94,11 @@ pub spec fn goes_in_turn<T: Exact + Equal>(order: [T], lists: [List<T>], source:
   }
 }
 
+// One of the first `count` lists has the item.
+pub spec fn is_in_first<T: Exact + Equal>(lists: [List<T>], count: Int, item: T) -> Bool {
+  any i, list in lists { i < count and list.has(item) }
+}
+
 // No item is in the lists too often for an Int to count.
 pub spec fn can_be_counted(lists: [List<Int>]) -> Bool {
   every item: Int { lists.sum(list => list.count_of(item)) <= Int.max_value() }
@@ -191,6 +196,35 @@ pub proof fn unshared_list_goes_in_turn<T: Exact + Equal>(
       unshared_items_are_placed(lists, source, order[..at], item, lists[source].size)
     }
   }
+}
+
+// If the first lists share no item with the rest, only their own items come before any of theirs.
+pub proof fn first_lists_go_first<T: Exact + Equal>(
+  order: [T],
+  lists: [List<T>],
+  count: Int,
+  earlier: Int,
+  later: Int,
+) {
+  require is_c3_merge(order, lists), 0 <= earlier < later < order.size
+  require is_in_first(lists, count, order[later])
+  require every i, list in lists, item in list {
+    if is_in_first(lists, count, item) { i < count }
+  }
+
+  decreases later
+  claim is_in_first(lists, count, order[earlier])
+
+  // The first of their items to come after `earlier` could have come in its place.
+  prove every between in earlier + 1..later {
+    if is_in_first(lists, count, order[between]) { is_in_first(lists, count, order[earlier]) }
+  } by {
+    first_lists_go_first(order, lists, count, earlier, between)
+  }
+
+  if is_in_first(lists, count, order[earlier]) { return }
+  prove could_come_next(lists, order[..earlier], order[later])
+  prove is_first_choice(lists, order[..earlier], order[earlier])
 }
 
 pub proof fn lists_without_repeats_can_be_counted(lists: [List<Int>]) {

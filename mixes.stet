@@ -58,26 +58,31 @@ pub fn Hierarchy.mixed_order(self, mix: [Text]) -> List<Text> fails MixRefusal {
   }
 
   ids = @rank(@find_kinds(mix))
+  spec ranked = @by_precedence(mix)
+  prove named(@kinds.keys(), ids) == ranked
 
   // Unlike a list of parents, the mix itself isn't merged in. That would only matter if it listed
   // a kind and one of its ancestors, and then the kind's own order says where the ancestor goes.
   lists = ids.map(id => copy @kinds.value_at(id).order)
   proof c3.lists_without_repeats_can_be_counted(lists)
-  proof mix_is_named(self, mix, ids, lists)
+  proof mix_is_named(self, ranked, ids, lists)
   match c3.merge(lists) {
     :merged(order) => {
       proof naming_keeps_merge(@kinds.keys(), order, lists, orders)
-      proof mix_is_in_order(self, mix, named(@kinds.keys(), order))
+      proof mix_is_in_order(self, ranked, named(@kinds.keys(), order))
+      proof family_comes_first(self, mix, named(@kinds.keys(), order))
       @names(order)
     }
     :stuck(ring) => {
       prove every order: List<Text> {
         not every kind in mix { keeps(order, @order_of(kind)) }
       } by {
-        ids_keep_too(self, order, mix, lists)
+        ids_keep_too(self, order, ranked, lists)
       }
 
-      fail :clash(mix, @explain_mix(ids, ring))
+      demands = @explain_mix(ids, ring)
+      proof conflict_is_of_the_mix(self, mix, demands)
+      fail :clash(mix, demands)
     }
   }
 }
@@ -85,6 +90,10 @@ pub fn Hierarchy.mixed_order(self, mix: [Text]) -> List<Text> fails MixRefusal {
 fn Hierarchy.find_kinds(self, mix: [Text]) -> List<Id> fails MixRefusal {
   claim if succeeds {
     result.size == mix.size and every i, id in result { @kinds.position(mix[i]) == id }
+  }
+
+  claim if succeeds {
+    are_ids(@kinds.keys(), result) and named(@kinds.keys(), result) == mix
   }
 
   claim if fails refusal {
@@ -105,8 +114,17 @@ fn Hierarchy.find_kinds(self, mix: [Text]) -> List<Id> fails MixRefusal {
 // Leaves out repeats, and puts each kind just before the first of its ancestors so far, or else
 // last. An ancestor has to wait for the kind, and later kinds would otherwise go ahead meanwhile.
 fn Hierarchy.rank(self, ids: [Id]) -> List<Id> {
+  spec names = @kinds.keys()
+
+  proved require are_ids(names, ids)
+  claim are_ids(names, result) and named(names, result) == @by_precedence(named(names, ids))
+
   var seen = Set<Id>(), ranked = List<Id>()
-  for id in ids {
+  for done, id in ids {
+    invariant are_ids(names, ranked) and every other: Id { seen.has(other) == ranked.has(other) }
+    invariant named(names, ranked) == @by_precedence(named(names, ids)[..done])
+
+    proof ranks_a_repeat(self, named(names, ids)[..=done], ranked, id)
     if seen.has(id) { continue }
 
     // Most kinds have no ancestor in the list, and so needn't search it.
@@ -117,6 +135,7 @@ fn Hierarchy.rank(self, ids: [Id]) -> List<Id> {
       at = ranked.find_where(other => ancestors.has(other)) else panic("one was seen")
     }
 
+    proof ranks_one_more(self, named(names, ids)[..=done], ranked, id, at)
     ranked.insert(at, id)
     seen.add(id)
   }
@@ -159,6 +178,9 @@ fn Hierarchy.explain_mix(self, ids: [Id], ring: [Link]) -> List<Demand> {
 
 // The list that the rules of precedence speak of.
 pub spec fn Hierarchy.by_precedence(self, mix: [Text]) -> [Text] {
+  claim has_no_repeats(result) and result.size <= mix.size
+  claim every kind: Text { result.has(kind) == mix.has(kind) }
+
   kind = mix.last() else return []
   taken = @by_precedence(mix[..mix.size - 1])
   if taken.has(kind) { return taken }

@@ -6,11 +6,10 @@ proof fn mix_is_named(hierarchy: Hierarchy, mix: [Text], ids: [Id], lists: [List
   spec names = hierarchy.kinds.keys()
 
   require ids.size == mix.size, lists.size == mix.size
-  require every i, id in ids { hierarchy.kinds.position(mix[i]) == id }
+  require are_ids(names, ids), named(names, ids) == mix
   require every i, id in ids { lists[i] == hierarchy.kinds.values()[id].order }
 
   claim are_named(names, lists, hierarchy.orders_of(mix))
-  claim are_ids(names, ids) and named(names, ids) == mix
 }
 
 proof fn mix_is_in_order(hierarchy: Hierarchy, mix: [Text], order: [Text]) {
@@ -67,5 +66,113 @@ proof fn ids_keep_too(hierarchy: Hierarchy, order: [Text], mix: [Text], lists: [
   if not every kind in mix { keeps(order, hierarchy.order_of(kind)) } { return }
   prove every i, list in lists { keeps(numbered(hierarchy, order), list) } by {
     prove keeps(order, hierarchy.order_of(mix[i]))
+  }
+}
+
+proof fn conflict_is_of_the_mix(hierarchy: Hierarchy, mix: [Text], demands: [Demand]) {
+  spec ranked = hierarchy.by_precedence(mix)
+
+  require hierarchy.has_conflict_in_mix(ranked, demands)
+
+  claim hierarchy.has_conflict_in_mix(mix, demands)
+
+  prove every kind in ranked { mix.has(kind) }
+}
+
+proof fn ranks_a_repeat(hierarchy: Hierarchy, mix: [Text], ranked: [Id], id: Id) {
+  spec names = hierarchy.kinds.keys()
+
+  require are_ids(names, ranked), 0 <= id < names.size, mix.last() == names[id]
+  require named(names, ranked) == hierarchy.by_precedence(mix[..mix.size - 1])
+
+  claim if ranked.has(id) { named(names, ranked) == hierarchy.by_precedence(mix) }
+}
+
+proof fn ranks_one_more(hierarchy: Hierarchy, mix: [Text], ranked: [Id], id: Id, at: Int) {
+  spec names = hierarchy.kinds.keys()
+
+  require are_ids(names, ranked), 0 <= id < names.size, mix.last() == names[id]
+  require named(names, ranked) == hierarchy.by_precedence(mix[..mix.size - 1])
+  require not ranked.has(id), 0 <= at <= ranked.size
+  require every i in 0..at { not hierarchy.kinds.values()[id].order.has(ranked[i]) }
+  require at == ranked.size or hierarchy.kinds.values()[id].order.has(ranked[at])
+
+  claim named(names, ranked[..at] + [id] + ranked[at..]) == hierarchy.by_precedence(mix)
+
+  taken = named(names, ranked)
+  name_leads_to_id(hierarchy, id)
+  prove has_no_repeats(names)
+  prove not taken.has(names[id])
+  prove every i in 0..at { not hierarchy.order_of(names[id]).has(taken[i]) }
+  prove at == ranked.size or hierarchy.order_of(names[id]).has(taken[at])
+  prove hierarchy.by_precedence(mix) == taken[..at] + [names[id]] + taken[at..]
+}
+
+// The first kind and its listed descendants go before all the other listed kinds.
+proof fn heirs_rank_first(hierarchy: Hierarchy, mix: [Text]) {
+  spec ranked = hierarchy.by_precedence(mix)
+
+  require mix.size > 0, every kind in mix { hierarchy.has(kind) }
+
+  claim every j, later in ranked, i in 0..j {
+    if hierarchy.order_of(later).has(mix[0]) { hierarchy.order_of(ranked[i]).has(mix[0]) }
+  }
+
+  if mix.size == 1 { return }
+  kind = mix[mix.size - 1]
+  taken = hierarchy.by_precedence(mix[..mix.size - 1])
+  heirs_rank_first(hierarchy, mix[..mix.size - 1])
+  if taken.has(kind) { return }
+  at = taken.find_where(other => hierarchy.order_of(kind).has(other)) else taken.size
+  prove ranked == taken[..at] + [kind] + taken[at..]
+  names_are_in_order(hierarchy, kind)
+  names_are_in_order(hierarchy, mix[0])
+  prove taken.has(mix[0])
+  if hierarchy.order_of(kind).has(mix[0]) {
+    prove every i in 0..at { hierarchy.order_of(taken[i]).has(mix[0]) }
+  } else {
+    prove at == taken.size or not hierarchy.order_of(taken[at]).has(mix[0])
+    prove every i in at..taken.size { not hierarchy.order_of(taken[i]).has(mix[0]) }
+  }
+}
+
+proof fn family_comes_first(hierarchy: Hierarchy, mix: [Text], order: [Text]) {
+  spec ranked = hierarchy.by_precedence(mix)
+  spec orders = hierarchy.orders_of(ranked)
+
+  require (every kind in mix { hierarchy.has(kind) }), is_c3_merge(order, orders)
+
+  claim if hierarchy.family_stands_apart(mix) { hierarchy.has_family_first(order, mix) }
+
+  if mix.size == 0 or not hierarchy.family_stands_apart(mix) { return }
+  heirs_rank_first(hierarchy, mix)
+  heirs = ranked.find_where(kind => not hierarchy.order_of(kind).has(mix[0])) else ranked.size
+  family_is_in_first(hierarchy, mix, heirs)
+  prove every j, later in order, i in 0..j {
+    if hierarchy.is_in_family(mix, later) { hierarchy.is_in_family(mix, order[i]) }
+  } by {
+    c3.first_lists_go_first(order, orders, heirs, i, j)
+  }
+}
+
+proof fn family_is_in_first(hierarchy: Hierarchy, mix: [Text], heirs: Int) {
+  spec ranked = hierarchy.by_precedence(mix)
+  spec orders = hierarchy.orders_of(ranked)
+
+  require mix.size > 0, hierarchy.family_stands_apart(mix)
+  require every i, kind in ranked { (i < heirs) == hierarchy.order_of(kind).has(mix[0]) }
+
+  claim every item: Text {
+    hierarchy.is_in_family(mix, item) == c3.is_in_first(orders, heirs, item)
+  }
+
+  claim every i, list in orders, item in list {
+    if c3.is_in_first(orders, heirs, item) { i < heirs }
+  }
+
+  prove every i, list in orders, item in list {
+    if hierarchy.is_in_family(mix, item) { i < heirs }
+  } by {
+    prove mix.has(ranked[i]) and hierarchy.order_of(ranked[i]).has(item)
   }
 }
