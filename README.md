@@ -206,17 +206,23 @@ Plans:
 Mixes:
 - A mix's order has each listed kind and each of their ancestors once, and nothing else. It keeps
   the own order of every kind in it, so none comes after one of its own parents.
-- Of the kinds that don't have to wait, the next is the one from the earliest listed kind's order.
-  So the first kind listed isn't always ahead of the others, as [Mixes](#mixes) shows.
-- If a listed kind isn't related to any other in the list, even by a shared ancestor, then it and
-  its ancestors come before all the kinds that are there only because of later ones.
+- The list is put in order of precedence just as [Mixes](#mixes) says. That moves nothing unless a
+  kind is listed before its own descendant.
+- Of the kinds that don't have to wait, the next is the one from the order of the earliest kind in
+  that list. So the first kind isn't always ahead of the others.
+- If a kind isn't related to any other in that list, even by a shared ancestor, then it and its
+  ancestors come before all the kinds that are there only because of ones that are later in it.
+- The first kind, its listed descendants and all their ancestors come before every other kind, so
+  long as no other listed kind is one of them or inherits from one. So Locked stays ahead of Draft in
+  Locked, Draft, Sealed, however many more of its stricter forms are listed.
+- Leaving out a repeat never changes the order or the plan, or whether the mix is refused.
 - A mix's plan follows that order, just as a kind's plan follows the kind's, and fails just when the
   order does.
 - A mix of one declared kind gets just that kind's order and plan.
 - If some of the kinds aren't declared, the refusal names the first of them. Otherwise a mix is only
   refused if no order could keep each kind's own.
-- A clash's demands form a ring. Each is really made, for the reason that it gives, by the
-  declaration of a listed kind or of one of its ancestors.
+- A clash has the list as it was given, and its demands form a ring. Each is really made, for the
+  reason that it gives, by the declaration of a listed kind or of one of its ancestors.
 - Asking changes nothing, since both calls can only read the hierarchy and the handlers.
 
 Named handlers:
@@ -259,9 +265,12 @@ the package's proofs. It also refuses `must not panic` in code that calls the pa
 - Which problem is reported if a declaration or a batch has several.
 - That a clash explains each inherited order of two kinds by as few declarations as it can, where
   declarations alone force that order. So parents that are listed far apart make one demand.
-- That a mix's order is each kind with its ancestors in turn, less repeats, whenever that keeps every
-  kind's own order. And that it's what a kind with those parents would get, unless one of them is
-  another's ancestor.
+- That a mix's order is each kind with its ancestors in turn, by precedence and less repeats, whenever
+  that keeps every kind's own order. And that it's what a kind with those parents would get, unless
+  one of them is another's ancestor.
+- That a stricter form of any listed kind, put anywhere after it, changes the order of no others,
+  unless the kind has another descendant in the list.
+- That a repeat in a mix takes about as long as looking up its name.
 - That a ring of wishes starts at the refused handler.
 - That `declarations()` is in the order in which they were accepted.
 - Handlers of other types, such as texts and functions.

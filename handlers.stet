@@ -231,6 +231,16 @@ pub proof fn Handlers.one_kind_same_plan(self, kinds: Hierarchy, kind: Text) {
   claim identical(@mixed_plan(kinds, [kind]), @plan(kinds, kind))
 }
 
+// Leaving a repeat out of a mix doesn't change its plan.
+pub proof fn Handlers.repeat_same_plan(self, kinds: Hierarchy, mix: [Text], repeat: Int) {
+  require 0 <= repeat < mix.size, mix[..repeat].has(mix[repeat])
+  claim if @mixed_plan(kinds, mix) returns plan {
+    identical(@mixed_plan(kinds, mix.without(repeat)), plan)
+  }
+
+  kinds.repeat_same_order(mix, repeat)
+}
+
 // Returns the handlers that were added to this very kind in a role, most specific first.
 pub fn Handlers.added_to(self, kind: Str, role: Role) -> List<Step<Handler>> {
   spec entries = @entries(kind, role)

@@ -108,6 +108,33 @@ proof fn ranks_one_more(hierarchy: Hierarchy, mix: [Text], ranked: [Id], id: Id,
   prove hierarchy.by_precedence(mix) == taken[..at] + [names[id]] + taken[at..]
 }
 
+proof fn repeat_is_not_ranked(hierarchy: Hierarchy, mix: [Text], repeat: Int) {
+  require 0 <= repeat < mix.size, mix[..repeat].has(mix[repeat])
+  claim hierarchy.by_precedence(mix.without(repeat)) == hierarchy.by_precedence(mix)
+
+  last = mix.size - 1
+  if repeat == last {
+    prove mix.without(repeat) == mix[..last]
+  } else {
+    repeat_is_not_ranked(hierarchy, mix[..last], repeat)
+    prove mix.without(repeat)[..last - 1] == mix[..last].without(repeat)
+    prove mix.without(repeat).last() == mix[last]
+  }
+}
+
+// One mix's order would keep each of the other's kinds' own.
+proof fn same_kinds_same_refusal(hierarchy: Hierarchy, mix: [Text], other: [Text]) {
+  require hierarchy.by_precedence(mix) == hierarchy.by_precedence(other)
+  claim not ((hierarchy.mixed_order(mix) returns _) and (hierarchy.mixed_order(other) fails _))
+
+  if hierarchy.mixed_order(mix) returns order {
+    prove every kind in other { hierarchy.by_precedence(mix).has(kind) }
+    prove every kind in other {
+      hierarchy.has(kind) and keeps(order, hierarchy.order_of(kind))
+    }
+  }
+}
+
 // The first kind and its listed descendants go before all the other listed kinds.
 proof fn heirs_rank_first(hierarchy: Hierarchy, mix: [Text]) {
   spec ranked = hierarchy.by_precedence(mix)
