@@ -224,7 +224,6 @@ pub proof fn first_lists_go_first<T: Exact + Equal>(
 
   if is_in_first(lists, count, order[earlier]) { return }
   prove could_come_next(lists, order[..earlier], order[later])
-  prove is_first_choice(lists, order[..earlier], order[earlier])
 }
 
 pub proof fn lists_without_repeats_can_be_counted(lists: [List<Int>]) {

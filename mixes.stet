@@ -59,7 +59,6 @@ pub fn Hierarchy.mixed_order(self, mix: [Text]) -> List<Text> fails MixRefusal {
 
   ids = @rank(@find_kinds(mix))
   spec ranked = @by_precedence(mix)
-  prove named(@kinds.keys(), ids) == ranked
 
   // Unlike a list of parents, the mix itself isn't merged in. That would only matter if it listed
   // a kind and one of its ancestors, and then the kind's own order says where the ancestor goes.

@@ -100,12 +100,8 @@ proof fn ranks_one_more(hierarchy: Hierarchy, mix: [Text], ranked: [Id], id: Id,
   claim named(names, ranked[..at] + [id] + ranked[at..]) == hierarchy.by_precedence(mix)
 
   taken = named(names, ranked)
-  name_leads_to_id(hierarchy, id)
-  prove has_no_repeats(names)
   prove not taken.has(names[id])
   prove every i in 0..at { not hierarchy.order_of(names[id]).has(taken[i]) }
-  prove at == ranked.size or hierarchy.order_of(names[id]).has(taken[at])
-  prove hierarchy.by_precedence(mix) == taken[..at] + [names[id]] + taken[at..]
 }
 
 proof fn repeat_is_not_ranked(hierarchy: Hierarchy, mix: [Text], repeat: Int) {
@@ -113,13 +109,7 @@ proof fn repeat_is_not_ranked(hierarchy: Hierarchy, mix: [Text], repeat: Int) {
   claim hierarchy.by_precedence(mix.without(repeat)) == hierarchy.by_precedence(mix)
 
   last = mix.size - 1
-  if repeat == last {
-    prove mix.without(repeat) == mix[..last]
-  } else {
-    repeat_is_not_ranked(hierarchy, mix[..last], repeat)
-    prove mix.without(repeat)[..last - 1] == mix[..last].without(repeat)
-    prove mix.without(repeat).last() == mix[last]
-  }
+  if repeat < last { repeat_is_not_ranked(hierarchy, mix[..last], repeat) }
 }
 
 // One mix's order would keep each of the other's kinds' own.
@@ -155,10 +145,11 @@ proof fn heirs_rank_first(hierarchy: Hierarchy, mix: [Text]) {
   names_are_in_order(hierarchy, kind)
   names_are_in_order(hierarchy, mix[0])
   prove taken.has(mix[0])
+
+  // A descendant goes before the first kind. Any other has no ancestor among the descendants.
   if hierarchy.order_of(kind).has(mix[0]) {
     prove every i in 0..at { hierarchy.order_of(taken[i]).has(mix[0]) }
   } else {
-    prove at == taken.size or not hierarchy.order_of(taken[at]).has(mix[0])
     prove every i in at..taken.size { not hierarchy.order_of(taken[i]).has(mix[0]) }
   }
 }
