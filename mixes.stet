@@ -103,7 +103,7 @@ pub proof fn Hierarchy.repeat_same_order(self, mix: [Text], repeat: Int) {
   }
 }
 
-// Only a kind that's listed after its own ancestor is moved.
+// A list with no repeats, and no kind before its own descendant, stays as it is.
 pub proof fn Hierarchy.descendants_first_stay(self, mix: [Text]) {
   require every j, later in mix, i in 0..j { mix[i] != later and not @order_of(later).has(mix[i]) }
   claim @by_precedence(mix) == mix
