@@ -2,7 +2,7 @@ import lineage { Declaration, Hierarchy, Refusal }
 import random
 import ./model
 import ./rings { check_cycle, check_ring }
-import ./samples { hierarchy, parse, random_declaration }
+import ./samples { hierarchy, parse, random_declaration, refusal_of }
 
 expect Hierarchy.of([]).declarations().is_empty()
 
@@ -14,15 +14,11 @@ test "a kind can come before its parents, or build on an earlier batch" {
 }
 
 test "a cycle comes back with just the declarations that are on it" {
-  _ = Hierarchy.of(parse("Leaf A; O; A B O; B C; C O A")) catch refusal {
-    :clash(clash) = refusal else fail refusal
-    expect clash.declarations() == parse("A B O; B C; C O A")
-    expect clash.demands.map(demand => "{demand.first}{demand.second}") == ["AB", "BC", "CA"]
-    expect clash.demands.all(demand => demand.reason() == :parent)
-    return
-  }
-
-  panic("the cycle was accepted")
+  refusal = refusal_of(() => Hierarchy.of(parse("Leaf A; O; A B O; B C; C O A")))
+  :clash(clash) = refusal else fail refusal
+  expect clash.declarations() == parse("A B O; B C; C O A")
+  expect clash.demands.map(demand => "{demand.first}{demand.second}") == ["AB", "BC", "CA"]
+  expect clash.demands.all(demand => demand.reason() == :parent)
 }
 
 test "a refused batch leaves none of its kinds behind" {
@@ -39,25 +35,16 @@ test "a refused batch leaves none of its kinds behind" {
     ),
   )
 
-  kinds.declare_all(parse(batch)) catch refusal {
-    expect "{refusal}" == message
-    expect kinds.declarations() == parse("A; B A")
-    kinds.declare_all(parse("D; C D B"))
-    expect kinds.order("C") == ["C", "D", "B", "A"]
-    return
-  }
-
-  panic("the batch was accepted")
-}
-
-fn refusal_of(edit kinds: Hierarchy, batch: Str) -> Refusal {
-  kinds.declare_all(parse(batch)) catch refusal { return refusal }
-  panic("the batch was accepted")
+  refusal = refusal_of(() => kinds.declare_all(parse(batch)))
+  expect "{refusal}" == message
+  expect kinds.declarations() == parse("A; B A")
+  kinds.declare_all(parse("D; C D B"))
+  expect kinds.order("C") == ["C", "D", "B", "A"]
 }
 
 test "a batch that uses a new name twice isn't told that the kind is declared" {
   var kinds = hierarchy("Node")
-  refusal = refusal_of(edit kinds, "A Node; B A; A")
+  refusal = refusal_of(() => kinds.declare_all(parse("A Node; B A; A")))
   expect "{refusal}" == "can't declare A(): the batch also has A(Node)"
   expect refusal
     == :repeated_kind(Declaration { kind: "A", parents: ["Node"] }, Declaration { kind: "A" })
@@ -65,17 +52,13 @@ test "a batch that uses a new name twice isn't told that the kind is declared" {
 }
 
 test "a new hierarchy can't have even the same declaration twice" {
-  _ = Hierarchy.of(parse("A; A")) catch refusal {
-    expect "{refusal}" == "can't declare A(): the batch also has A()"
-    return
-  }
-
-  panic("the batch was accepted")
+  refusal = refusal_of(() => Hierarchy.of(parse("A; A")))
+  expect "{refusal}" == "can't declare A(): the batch also has A()"
 }
 
 test "a kind that was there before is already declared, even if the batch has it twice" {
   var kinds = hierarchy("Node; Quote Node; Draft; Locked")
-  refusal = refusal_of(edit kinds, "Quote Draft; Quote Locked")
+  refusal = refusal_of(() => kinds.declare_all(parse("Quote Draft; Quote Locked")))
   expect "{refusal}" == "can't declare Quote(Draft): Quote(Node) is already declared"
 }
 
@@ -87,7 +70,7 @@ test "of a batch's names that are taken or used twice, the first is reported, be
     ("A; B B; B A; A B", "B(A)"),
   )
 
-  refusal = refusal_of(edit kinds, batch)
+  refusal = refusal_of(() => kinds.declare_all(parse(batch)))
   expect "{refusal}".starts_with("can't declare {refused}: ")
 }
 

@@ -1,21 +1,16 @@
-import lineage { Clash, Hierarchy }
+import lineage { Clash, Declaration, Hierarchy }
 import random
 import ./rings { check_ring }
-import ./samples { parse, random_declaration }
+import ./samples { hierarchy, parse, random_declaration, refusal_of }
 
 // Returns the clash that the last of the declarations causes.
 fn clash_of(text: Str) -> Clash {
-  var kinds = Hierarchy.new()
-  declarations = parse(text)
-  for i, declaration in declarations {
-    kinds.declare(declaration.kind, declaration.parents) catch refusal {
-      :clash(clash) = refusal else fail refusal
-      expect i == declarations.size - 1
-      return clash
-    }
-  }
-
-  panic("every declaration was accepted")
+  (earlier, some(last)) = text.cut_last(';') else panic("there's only one declaration")
+  var kinds = hierarchy(earlier)
+  Declaration { kind, parents } = parse(last)[0]
+  refusal = refusal_of(() => kinds.declare(kind, parents))
+  :clash(clash) = refusal else fail refusal
+  clash
 }
 
 fn demands_of(text: Str) -> List<Text> { clash_of(text).demands.map(demand => "{demand}") }
@@ -119,12 +114,9 @@ test "reversing any two kinds of an order makes a ring of real demands" (seed: u
       var trial = copy kinds
       accepted["reversed"] = [order[j], order[i]]
       trial.declare("reversed", accepted["reversed"]) catch :clash(_) { continue }
-      trial.declare("both", [newest, "reversed"]) catch :clash(clash) {
-        check_ring(clash, accepted)
-        continue
-      }
-
-      panic("a kind reversed its parent's order")
+      refusal = refusal_of(() => trial.declare("both", [newest, "reversed"]))
+      :clash(clash) = refusal else fail refusal
+      check_ring(clash, accepted)
     }
   }
 }

@@ -2,18 +2,13 @@ import lineage { Declaration, Handlers, Hierarchy, MixRefusal, Plan, Role, Step 
 import random
 import ./model
 import ./rings { check_demands }
-import ./samples { hierarchy, names, parse, random_declaration }
+import ./samples { hierarchy, names, parse, random_declaration, refusal_of }
 
 const declared = "Node; Quote Node; Link Node; Citation Quote Link; Tracked; Draft Tracked; Locked"
 const kinds = hierarchy(declared)
 
 fn order(mix: Str) -> Text {
   kinds.mixed_order(mix.words().map(word => copy word)).join(" ")
-}
-
-fn refusal_of(in_use: Hierarchy, mix: [Text]) -> MixRefusal {
-  _ = in_use.mixed_order(mix) catch refusal { return refusal }
-  panic("the mix has an order")
 }
 
 test "each kind comes with its ancestors, in the order that they're listed" {
@@ -50,14 +45,16 @@ test "a kind that's listed before its own descendant comes after it" {
 
 test "the first kind that isn't declared is named, and asking declares nothing" {
   expect kinds.mixed_order(["Quote", "Nobody", "Nothing"]) fails :unknown_kind("Nobody")
-  expect "{refusal_of(kinds, ["Quote", "Nobody", "Nothing"])}" == "the kind Nobody isn't declared"
+  refusal = refusal_of(() => kinds.mixed_order(["Quote", "Nobody", "Nothing"]))
+  expect "{refusal}" == "the kind Nobody isn't declared"
   expect order("Quote Draft") == "Quote Node Draft Tracked"
   expect kinds.declarations() == parse(declared)
 }
 
 test "kinds whose orders disagree can't be mixed, and the declarations to blame are named" {
   disagreeing = hierarchy("{declared}; Bookmark Link Quote; Footnote Citation")
-  expect "{refusal_of(disagreeing, ["Footnote", "Locked", "Bookmark"])}"
+  refusal = refusal_of(() => disagreeing.mixed_order(["Footnote", "Locked", "Bookmark"]))
+  expect "{refusal}"
     == "can't mix Footnote, Locked, Bookmark: Citation(Quote, Link) lists Quote before Link; "
       + "Bookmark(Link, Quote) lists Link before Quote"
   expect disagreeing.mixed_order(["Citation", "Bookmark", "Nobody"]) fails :unknown_kind("Nobody")
@@ -66,7 +63,8 @@ test "kinds whose orders disagree can't be mixed, and the declarations to blame 
 test "three kinds can clash though any two of them mix" {
   circular = hierarchy("A; B; C; X A B; Y B C; Z C A")
   expect circular.mixed_order(["X", "Y"]) == ["X", "A", "Y", "B", "C"]
-  :clash(_, demands) = refusal_of(circular, ["X", "Y", "Z"]) else panic("they're all declared")
+  refusal = refusal_of(() => circular.mixed_order(["X", "Y", "Z"]))
+  :clash(_, demands) = refusal else fail refusal
   expect demands.map(demand => copy demand.declaration) == parse("X A B; Y B C; Z C A")
 }
 
@@ -152,7 +150,7 @@ test "leaving out the repeats changes no order or plan, or whether a mix is refu
     mix = List.filled_by(rng.below(12), _ => "k{rng.below(12)}")
     once = Set.of(mix).into_list()
     expected = drawn.mixed_order(once) catch refusal {
-      expect refusal_of(drawn, mix) == match refusal {
+      expect refusal_of(() => drawn.mixed_order(mix)) == match refusal {
         :unknown_kind(kind) => MixRefusal.unknown_kind(kind)
         :clash(_, demands) => MixRefusal.clash(mix, demands)
       }
@@ -195,7 +193,8 @@ test "mixes match a plain model, and a clash is a ring of their own demands" (se
     as_given = model.merge(mix.map(kind => drawn.order(kind)))
     expected = model.merge(orders) else {
       expect as_given is none
-      :clash(listed, demands) = refusal_of(drawn, mix) else panic("they're all declared")
+      refusal = refusal_of(() => drawn.mixed_order(mix))
+      :clash(listed, demands) = refusal else fail refusal
       expect listed == mix
       for demand in demands {
         Declaration { kind, parents } = demand.declaration

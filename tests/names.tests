@@ -1,5 +1,5 @@
 import lineage { Handlers, Role, Step }
-import ./samples { document_kinds, names }
+import ./samples { document_kinds, names, refusal_of }
 
 test "a step tells its handler's name, if it has one" {
   kinds = document_kinds()
@@ -30,21 +30,17 @@ test "a name is unique within one kind and role" {
   expect names(handlers.plan(kinds, "Citation").main) == "spell spell Spell"
 }
 
-fn refusal(edit handlers: Handlers<Int>, kind: Str, name: Str, behind: [Text] = []) -> Text {
-  handlers.add_named(document_kinds(), kind, :before, name, 0, behind: behind) catch refusal {
-    return "{refusal}"
-  }
-
-  "accepted"
-}
-
 test "a refusal prints as a message" {
+  kinds = document_kinds()
   var handlers = Handlers<Int>.new()
-  expect refusal(edit handlers, "Nobody", "p")
-    == "can't add the handler p: the kind Nobody isn't declared"
-  expect refusal(edit handlers, "Node", "p", ["q"]) == "accepted"
-  expect refusal(edit handlers, "Node", "p")
-    == "can't add the before handler p to Node: that name is taken"
-  expect refusal(edit handlers, "Node", "q", ["p"])
+  unknown = refusal_of(() => handlers.add_named(kinds, "Nobody", :before, "p", 0))
+  expect "{unknown}" == "can't add the handler p: the kind Nobody isn't declared"
+
+  handlers.add_named(kinds, "Node", :before, "p", 0, behind: ["q"])
+  taken = refusal_of(() => handlers.add_named(kinds, "Node", :before, "p", 0))
+  expect "{taken}" == "can't add the before handler p to Node: that name is taken"
+
+  clash = refusal_of(() => handlers.add_named(kinds, "Node", :before, "q", 0, behind: ["p"]))
+  expect "{clash}"
     == "can't add the before handler q to Node: p puts q ahead of p; q puts p ahead of q"
 }

@@ -1,7 +1,7 @@
 import lineage { Declaration, Hierarchy, UnknownKind }
 import random
 import ./model
-import ./samples { hierarchy, random_declaration }
+import ./samples { hierarchy, random_declaration, refusal_of }
 
 expect hierarchy("A").order("A") == ["A"]
 expect hierarchy("A").order("B") fails UnknownKind { kind: "B" }
@@ -48,13 +48,9 @@ test "a bad declaration is refused with its reason, and changes nothing" {
     ("C", ["A", "C"], "can't declare C(A, C): C(A, C) puts C before its parent C"),
   )
 
-  kinds.declare(kind, parents) catch refusal {
-    expect "{refusal}" == message
-    expect kinds.declarations() == before and not kinds.has("C")
-    return
-  }
-
-  panic("the declaration was accepted")
+  refusal = refusal_of(() => kinds.declare(kind, parents))
+  expect "{refusal}" == message
+  expect kinds.declarations() == before and not kinds.has("C")
 }
 
 test "it accepts and orders kinds just as the textbook does" (seed: u64) {

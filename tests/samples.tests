@@ -1,4 +1,4 @@
-// Builds the hierarchies that the tests share, and reads their plans.
+// Builds the hierarchies that the tests share, and reads their plans and refusals.
 
 import lineage { Declaration, Hierarchy, Step }
 import random
@@ -31,3 +31,9 @@ pub fn document_kinds() -> Hierarchy {
 
 // Lists the steps' names, with "-" for a step that has none.
 pub fn names(steps: [Step<Int>]) -> Text { steps.map(step => copy step.name else "-").join(" ") }
+
+// Returns what a call fails with, and fails the test if it succeeds.
+pub fn refusal_of<T, E>(call: fn() -> T fails E) -> E {
+  _ = call() catch refusal { return refusal }
+  panic("the call wasn't refused")
+}

@@ -1,5 +1,5 @@
 import lineage { Handlers, Role, Wish }
-import ./samples { document_kinds, names }
+import ./samples { document_kinds, names, refusal_of }
 
 const kinds = document_kinds()
 
@@ -13,13 +13,10 @@ fn ring(
   ahead_of: [Text] = [],
   behind: [Text] = [],
 ) -> List<Wish> {
-  handlers.add_named(kinds, "Node", role, name, 0, ahead_of, behind) catch refusal {
-    :wishes_clash(_, _, _, wishes) = refusal else fail refusal
-    expect refusal == :wishes_clash("Node", role, name, wishes)
-    return wishes
-  }
-
-  panic("the handler was accepted")
+  refusal = refusal_of(() => handlers.add_named(kinds, "Node", role, name, 0, ahead_of, behind))
+  :wishes_clash(_, _, _, wishes) = refusal else fail refusal
+  expect refusal == :wishes_clash("Node", role, name, wishes)
+  wishes
 }
 
 test "a wish is met whichever handler comes first, but moves none past another kind's" {
