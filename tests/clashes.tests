@@ -1,7 +1,7 @@
-import lineage { Clash, Declaration, Hierarchy }
+import lineage { Clash, Declaration }
 import random
 import ./rings { check_ring }
-import ./samples { hierarchy, parse, random_declaration, refusal_of }
+import ./samples { Drawn, hierarchy, parse, random_hierarchy, refusal_of }
 
 // Returns the clash that the last of the declarations causes.
 fn clash_of(text: Str) -> Clash {
@@ -83,35 +83,24 @@ test "a kind's own list of parents can be part of what left it no choice" {
 }
 
 test "every clash is a ring of demands that its declarations really make" (seed: u64) {
-  var rng = random.new(seed), kinds = Hierarchy.new(), accepted = Map<Text, List<Text>>()
-  for number in 0..16 {
-    declaration = random_declaration(edit rng, "k{number}", accepted.keys())
-    kinds.declare(declaration.kind, declaration.parents) catch refusal {
-      :clash(clash) = refusal else fail refusal
-      expect clash.refused == declaration
-      check_ring(clash, accepted)
-      continue
-    }
-
-    accepted[declaration.kind] = declaration.parents
+  var rng = random.new(seed)
+  Drawn { accepted, refused, .. } = random_hierarchy(edit rng, 16)
+  for (declaration, clash) in refused {
+    expect clash.refused == declaration
+    check_ring(clash, accepted)
   }
 }
 
 // Random declarations mostly clash outright. These clash over orders that C3 had a part in.
 test "reversing any two kinds of an order makes a ring of real demands" (seed: u64) {
-  var rng = random.new(seed), kinds = Hierarchy.new(), accepted = Map<Text, List<Text>>()
-  for number in 0..14 {
-    var declaration = random_declaration(edit rng, "k{number}", accepted.keys())
-    declaration.parents.truncate(number / 4)
-    kinds.declare(declaration.kind, declaration.parents) catch :clash(_) { continue }
-    accepted[declaration.kind] = declaration.parents
-  }
-
+  var rng = random.new(seed)
+  drawn = random_hierarchy(edit rng, 14, more_parents_every: 4)
+  var accepted = copy drawn.accepted
   newest = copy accepted.key_at(accepted.size - 1)
-  order = kinds.order(newest)
+  order = drawn.kinds.order(newest)
   for j in 1..order.size {
     for i in 1..j {
-      var trial = copy kinds
+      var trial = copy drawn.kinds
       accepted["reversed"] = [order[j], order[i]]
       trial.declare("reversed", accepted["reversed"]) catch :clash(_) { continue }
       refusal = refusal_of(() => trial.declare("both", [newest, "reversed"]))

@@ -1,8 +1,8 @@
-import lineage { Declaration, Handlers, Hierarchy, MixRefusal, Plan, Role, Step }
+import lineage { Declaration, Handlers, MixRefusal, Plan, Role, Step }
 import random
 import ./model
 import ./rings { check_demands }
-import ./samples { hierarchy, names, parse, random_declaration, refusal_of }
+import ./samples { Drawn, hierarchy, names, parse, random_hierarchy, refusal_of }
 
 const declared = "Node; Quote Node; Link Node; Citation Quote Link; Tracked; Draft Tracked; Locked"
 const kinds = hierarchy(declared)
@@ -125,22 +125,9 @@ test "a mix with no order has no plan, and asking for one declares nothing" {
   expect handlers.mixed_plan(disagreeing, ["Citation", "Bookmark"]) fails :clash(_, _)
 }
 
-// Returns a hierarchy of up to 12 kinds, and each one's parents.
-fn random_hierarchy(edit rng: random.Rng) -> (Hierarchy, Map<Text, List<Text>>) {
-  var drawn = Hierarchy.new(), accepted = Map<Text, List<Text>>()
-  for number in 0..12 {
-    var declaration = random_declaration(edit rng, "k{number}", accepted.keys())
-    declaration.parents.truncate(number / 3)
-    drawn.declare(declaration.kind, declaration.parents) catch :clash(_) { continue }
-    accepted[declaration.kind] = declaration.parents
-  }
-
-  (drawn, accepted)
-}
-
 test "leaving out the repeats changes no order or plan, or whether a mix is refused" (seed: u64) {
   var rng = random.new(seed), handlers = Handlers<Int>.new()
-  (drawn, accepted) = random_hierarchy(edit rng)
+  Drawn { kinds: drawn, accepted, .. } = random_hierarchy(edit rng, 12, more_parents_every: 3)
   for kind, _ in accepted {
     for role in Role.all { handlers.add(drawn, kind, role, 0) }
   }
@@ -165,7 +152,7 @@ test "leaving out the repeats changes no order or plan, or whether a mix is refu
 
 test "a stricter form of a listed kind changes nothing else, anywhere after it" (seed: u64) {
   var rng = random.new(seed)
-  (drawn, accepted) = random_hierarchy(edit rng)
+  Drawn { kinds: drawn, accepted, .. } = random_hierarchy(edit rng, 12, more_parents_every: 3)
   for _ in 0..10 {
     mix = List.filled_by(1 + rng.below(6), _ => copy accepted.key_at(rng.below(accepted.size)))
     before = drawn.mixed_order(mix) catch :clash(_, _) { continue }
@@ -183,7 +170,7 @@ test "a stricter form of a listed kind changes nothing else, anywhere after it" 
 
 test "mixes match a plain model, and a clash is a ring of their own demands" (seed: u64) {
   var rng = random.new(seed)
-  (drawn, accepted) = random_hierarchy(edit rng)
+  Drawn { kinds: drawn, accepted, .. } = random_hierarchy(edit rng, 12, more_parents_every: 3)
   for _ in 0..10 {
     mix = List.filled_by(rng.below(6), _ => copy accepted.key_at(rng.below(accepted.size)))
     ranked = model.by_precedence(accepted, mix)

@@ -1,7 +1,7 @@
 import lineage { Declaration, Hierarchy, UnknownKind }
 import random
 import ./model
-import ./samples { hierarchy, random_declaration, refusal_of }
+import ./samples { Drawn, hierarchy, random_hierarchy, refusal_of }
 
 expect hierarchy("A").order("A") == ["A"]
 expect hierarchy("A").order("B") fails UnknownKind { kind: "B" }
@@ -54,19 +54,15 @@ test "a bad declaration is refused with its reason, and changes nothing" {
 }
 
 test "it accepts and orders kinds just as the textbook does" (seed: u64) {
-  var rng = random.new(seed), kinds = Hierarchy.new(), accepted = Map<Text, List<Text>>()
-  for number in 0..12 {
-    Declaration { kind, parents } = random_declaration(edit rng, "k{number}", accepted.keys())
-    accepted[kind] = parents
-    if model.order(accepted, kind) is none {
-      expect kinds.declare(kind, parents) fails :clash(_)
-      accepted.swap_remove(kind)
-    } else {
-      kinds.declare(kind, parents)
-    }
+  var rng = random.new(seed)
+  Drawn { kinds, accepted, refused } = random_hierarchy(edit rng, 12)
+  for (declaration, _) in refused {
+    var wanted = copy accepted
+    wanted[declaration.kind] = declaration.parents
+    expect model.order(wanted, declaration.kind) is none
   }
 
-  // These come last, to show that later declarations left the earlier ones alone.
+  // Every declaration has been made by now, so this shows that the later ones left the rest alone.
   expect kinds.declarations() == accepted.map((kind, parents) => Declaration { kind, parents })
   for kind, _ in accepted { expect kinds.order(kind) == model.order(accepted, kind) }
 }

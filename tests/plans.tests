@@ -1,7 +1,7 @@
-import lineage { Handlers, Hierarchy, Plan, Role, Step, UnknownKind }
+import lineage { Handlers, Plan, Role, Step, UnknownKind }
 import random
 import ./model
-import ./samples { hierarchy, random_declaration }
+import ./samples { Drawn, hierarchy }
 
 const diamond = "O; A O; B O; C A B; Other O"
 
@@ -60,21 +60,20 @@ test "a handler can be a function" {
 }
 
 test "plans match a plain model, as kinds and handlers keep arriving" (seed: u64) {
-  var rng = random.new(seed), kinds = Hierarchy.new(), handlers = Handlers<Int>.new()
-  var parents_of = Map<Text, List<Text>>(), added = List<(Role, Step<Int>)>()
-  for number in 0..10 {
-    declaration = random_declaration(edit rng, "k{number}", parents_of.keys())
-    kinds.declare(declaration.kind, declaration.parents) catch :clash(_) { continue }
-    parents_of[declaration.kind] = declaration.parents
+  var rng = random.new(seed), drawn = Drawn {}
+  var handlers = Handlers<Int>.new(), added = List<(Role, Step<Int>)>()
+  for _ in 0..10 {
+    if not drawn.grow(edit rng) { continue }
+    Drawn { kinds, accepted, .. } = drawn
     for _ in 0..rng.below(8) {
-      kind = parents_of.key_at(rng.below(parents_of.size))
+      kind = accepted.key_at(rng.below(accepted.size))
       role = Role.all[rng.below(4)]
       handlers.add(kinds, kind, role, added.size)
       added.push((role, Step { kind, handler: added.size }))
     }
 
-    for kind, _ in parents_of {
-      order = model.order(parents_of, kind) else panic("an accepted kind has an order")
+    for kind, _ in accepted {
+      order = model.order(accepted, kind) else panic("an accepted kind has an order")
       expect handlers.plan(kinds, kind) == Plan {
         wrappers: expected_steps(added, order, :wrapper),
         before: expected_steps(added, order, :before),
