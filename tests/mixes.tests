@@ -4,7 +4,10 @@ import ./model
 import ./rings { check_demands }
 import ./samples { Drawn, hierarchy, names, parse, random_hierarchy, refusal_of }
 
-const declared = "Node; Quote Node; Link Node; Citation Quote Link; Tracked; Draft Tracked; Locked"
+const declared =
+  "Node; Quote Node; Link Node; Citation Quote Link; Bookmark Link Quote; Pull Quote; "
+    + "Draft; Locked; Sealed Locked; Frozen Locked; Tracked; Edited Tracked"
+
 const kinds = hierarchy(declared)
 
 fn order(mix: Str) -> Text {
@@ -12,9 +15,9 @@ fn order(mix: Str) -> Text {
 }
 
 test "each kind comes with its ancestors, in the order that they're listed" {
-  expect order("Quote Draft") == "Quote Node Draft Tracked"
-  expect order("Draft Quote") == "Draft Tracked Quote Node"
-  expect order("Locked Citation Draft") == "Locked Citation Quote Link Node Draft Tracked"
+  expect order("Quote Edited") == "Quote Node Edited Tracked"
+  expect order("Edited Quote") == "Edited Tracked Quote Node"
+  expect order("Locked Citation Edited") == "Locked Citation Quote Link Node Edited Tracked"
 }
 
 test "a mix of one kind has that kind's order, and an empty one has an empty order" {
@@ -23,18 +26,18 @@ test "a mix of one kind has that kind's order, and an empty one has an empty ord
 }
 
 test "a kind that's listed twice counts where it's first listed" {
-  expect order("Draft Locked Draft") == "Draft Tracked Locked"
+  expect order("Edited Locked Edited") == "Edited Tracked Locked"
   expect order("Quote Link Quote") == "Quote Link Node"
 }
 
 test "listing an ancestor of an earlier kind changes nothing" {
-  expect order("Quote Draft Node") == "Quote Node Draft Tracked"
+  expect order("Quote Edited Node") == "Quote Node Edited Tracked"
   expect order("Citation Link Quote") == "Citation Quote Link Node"
 }
 
 test "a shared ancestor waits for all that inherit from it" {
   expect order("Quote Link") == "Quote Link Node"
-  expect order("Link Draft Quote") == "Link Draft Tracked Quote Node"
+  expect order("Link Edited Quote") == "Link Edited Tracked Quote Node"
 }
 
 test "a kind that's listed before its own descendant comes after it" {
@@ -43,16 +46,43 @@ test "a kind that's listed before its own descendant comes after it" {
   expect order("Link Quote Citation") == "Citation Quote Link Node"
 }
 
+test "a kind goes just before the first of its ancestors, as they stand by then" {
+  expect order("Link Draft Citation") == "Citation Quote Link Node Draft"
+  expect order("Node Draft Link Citation") == "Citation Quote Link Node Draft"
+  expect order("Locked Draft Frozen Sealed") == "Frozen Sealed Locked Draft"
+  expect order("Locked Draft Locked Sealed Draft") == "Sealed Locked Draft"
+}
+
+test "a kind with no ancestor before it stays where it's listed" {
+  expect order("Quote Draft Link") == "Quote Draft Link Node"
+  expect order("Quote Draft Node") == "Quote Node Draft"
+}
+
+test "a later kind can still go ahead of one that's waiting for a shared ancestor" {
+  expect order("Quote Node Draft Link") == "Quote Link Node Draft"
+  expect order("Link Draft Citation Pull") == "Citation Draft Pull Quote Link Node"
+  expect order("Sealed Draft Frozen") == "Sealed Draft Frozen Locked"
+  expect order("Locked Sealed Draft Frozen") == "Sealed Frozen Locked Draft"
+}
+
 test "the first kind that isn't declared is named, and asking declares nothing" {
   expect kinds.mixed_order(["Quote", "Nobody", "Nothing"]) fails :unknown_kind("Nobody")
   refusal = refusal_of(() => kinds.mixed_order(["Quote", "Nobody", "Nothing"]))
   expect "{refusal}" == "the kind Nobody isn't declared"
-  expect order("Quote Draft") == "Quote Node Draft Tracked"
+  expect order("Quote Edited") == "Quote Node Edited Tracked"
   expect kinds.declarations() == parse(declared)
 }
 
+test "a refusal is of the list as it was given" {
+  expect kinds.mixed_order(["Link", "Citation", "Link", "Bookmark"]) fails :clash(
+    ["Link", "Citation", "Link", "Bookmark"],
+    _,
+  )
+  expect kinds.mixed_order(["Locked", "Nobody", "Sealed", "Nothing"]) fails :unknown_kind("Nobody")
+}
+
 test "kinds whose orders disagree can't be mixed, and the declarations to blame are named" {
-  disagreeing = hierarchy("{declared}; Bookmark Link Quote; Footnote Citation")
+  disagreeing = hierarchy("{declared}; Footnote Citation")
   refusal = refusal_of(() => disagreeing.mixed_order(["Footnote", "Locked", "Bookmark"]))
   expect "{refusal}"
     == "can't mix Footnote, Locked, Bookmark: Citation(Quote, Link) lists Quote before Link; "
@@ -120,9 +150,28 @@ test "a mix with no order has no plan, and asking for one declares nothing" {
   expect handlers.mixed_plan(kinds, ["Quote", "Nobody", "Nothing"]) fails :unknown_kind("Nobody")
   expect handlers.mixed_plan(kinds, ["Quote", "Draft"]).main == steps(:main, ["Node"])
   expect kinds.declarations() == parse(declared)
+  expect handlers.mixed_plan(kinds, ["Citation", "Bookmark"]) fails :clash(_, _)
+}
 
-  disagreeing = hierarchy("{declared}; Bookmark Link Quote")
-  expect handlers.mixed_plan(disagreeing, ["Citation", "Bookmark"]) fails :clash(_, _)
+fn saving() -> Handlers<Int> {
+  var handlers = Handlers<Int>.new()
+  handlers.add_named(kinds, "Locked", :main, "refuse", 0)
+  handlers.add_named(kinds, "Draft", :main, "save", 0)
+  handlers.add_named(kinds, "Locked", :after, "Locked's", 0)
+  handlers.add_named(kinds, "Draft", :after, "Draft's", 0)
+  handlers
+}
+
+test "sealing a locked draft doesn't make it writable" {
+  expect names(saving().mixed_plan(kinds, ["Locked", "Draft"]).main) == "refuse save"
+  expect order("Locked Draft Sealed") == "Sealed Locked Draft"
+  plan = saving().mixed_plan(kinds, ["Locked", "Draft", "Sealed"])
+  expect names(plan.main) == "refuse save" and names(plan.after) == "Draft's Locked's"
+}
+
+test "a draft that's listed first still overrides a lock" {
+  expect order("Draft Locked Sealed") == "Draft Sealed Locked"
+  expect names(saving().mixed_plan(kinds, ["Draft", "Locked", "Sealed"]).main) == "save refuse"
 }
 
 test "leaving out the repeats changes no order or plan, or whether a mix is refused" (seed: u64) {
@@ -150,7 +199,7 @@ test "leaving out the repeats changes no order or plan, or whether a mix is refu
   }
 }
 
-test "a stricter form of a listed kind changes nothing else, anywhere after it" (seed: u64) {
+test "a new child of a listed kind changes nothing else, anywhere after it" (seed: u64) {
   var rng = random.new(seed)
   Drawn { kinds: drawn, accepted, .. } = random_hierarchy(edit rng, 12, more_parents_every: 3)
   for _ in 0..10 {
@@ -161,9 +210,9 @@ test "a stricter form of a listed kind changes nothing else, anywhere after it" 
       if mix.any(other => drawn.order(other)[1..].has(kind)) { continue }
 
       var trial = copy drawn, longer = copy mix
-      trial.declare("stricter", [kind])
-      longer.insert(at + 1 + rng.below(mix.size - at), "stricter")
-      expect trial.mixed_order(longer).filter(other => other != "stricter") == before
+      trial.declare("child", [kind])
+      longer.insert(at + 1 + rng.below(mix.size - at), "child")
+      expect trial.mixed_order(longer).filter(other => other != "child") == before
     }
   }
 }
