@@ -1,7 +1,7 @@
 import lineage { Declaration, Hierarchy, Refusal }
 import random
 import ./model
-import ./rings { check_cycle, check_ring }
+import ./clash_checks { check_cycle, check_ring }
 import ./samples { hierarchy, parse, random_declaration, refusal_of }
 
 expect Hierarchy.of([]).declarations().is_empty()

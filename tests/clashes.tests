@@ -1,6 +1,6 @@
 import lineage { Clash, Declaration }
 import random
-import ./rings { check_ring }
+import ./clash_checks { check_ring }
 import ./samples { Drawn, hierarchy, parse, random_hierarchy, refusal_of }
 
 // Returns the clash that the last of the declarations causes.

@@ -1,7 +1,7 @@
 import lineage { Declaration, Handlers, MixRefusal, Plan, Role, Step }
 import random
 import ./model
-import ./rings { check_demands }
+import ./clash_checks { check_demands }
 import ./samples { Drawn, hierarchy, names, parse, random_hierarchy, refusal_of }
 
 const declared =

@@ -1,4 +1,4 @@
-// Checks a clash against the plain model.
+// Helpers that check a clash of declarations against the plain model.
 
 import lineage { Clash, Declaration, Demand }
 import ./model
