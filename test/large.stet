@@ -11,18 +11,22 @@ fn main() {
   timed("5,000 parents", () => wide(5_000))
   timed("5,000 parents, some related", () => wide_and_related(5_000))
   timed("a choice that's inherited 5,000 times", () => inherited_choice(5_000))
-  timed("2,000 handlers, each ahead of the last", () => chain_of_wishes(2_000))
+  timed("2,000 handlers, each ahead of the last", () => chain_of_wishes(2_000), limit: 10s)
   timed("a plugin on 200,000 kinds", () => plugin_everywhere(200_000))
   timed("10 named handlers among 200,000", () => few_named(200_000))
-  timed("a mix of 2,000 kinds", () => wide_mix(2_000))
+  timed("a mix of 2,000 kinds", () => wide_mix(2_000), limit: 10s)
   timed("a mix of a whole chain of 2,000, root first", () => mixed_chain(2_000))
   timed("a mix of a root, a stranger and 5,000 children", () => mixed_children(5_000))
   timed("a mix of two kinds that list 5,000 parents both ways", () => clashing_mix(5_000))
   timed("30 drawn mixes, each with 100,000 repeats", () => drawn_repeats(100_000))
-  timed("a mix that has one deep kind 100,000 times", () => repeated_kind(100_000))
+  timed("a mix that has one deep kind 100,000 times", () => repeated_kind(100_000), limit: 1s)
 }
 
-fn timed<E>(name: Str, run: fn() fails E) { Console.print("{name}: {time_of(run).ms()} ms") }
+fn timed<E>(name: Str, run: fn() fails E, limit: Duration? = none) {
+  time = time_of(run)
+  Console.print("{name}: {time.ms()} ms")
+  if limit is some(most) and time >= most { panic("{name} should take less than {most}") }
+}
 
 fn time_of<E>(run: fn() fails E) -> Duration {
   start = Clock.monotonic()
@@ -113,7 +117,6 @@ fn inherited_choice(size: Size) {
 }
 
 fn chain_of_wishes(size: Size) {
-  start = Clock.monotonic()
   kinds = numbered(4, i => if i == 3 { [1, 2] } else { [0] })
   var handlers = Handlers<Int>.new()
   handlers.add_named(kinds, "0", :main, "h1", 1)
@@ -124,8 +127,7 @@ fn chain_of_wishes(size: Size) {
   main_chain = handlers.plan(kinds, "3").main
   check(main_chain.map(step => step.handler) == List.filled_by(size, i => size - i))
   handlers.add_named(kinds, "0", :main, "z", 0, ["h{size}"], ["h1"]) catch refusal {
-    check(refusal is :wishes_clash(_, _, _, ring) and ring.size == size + 1)
-    return check(Clock.monotonic() - start < 10s)
+    return check(refusal is :wishes_clash(_, _, _, ring) and ring.size == size + 1)
   }
 
   check(false)
@@ -156,7 +158,6 @@ fn few_named(size: Size) {
 }
 
 fn wide_mix(size: Size) {
-  start = Clock.monotonic()
   var kinds = Hierarchy.new(), handlers = Handlers<Int>.new()
   for i in 1..=size {
     kinds.declare("t{i}")
@@ -165,7 +166,6 @@ fn wide_mix(size: Size) {
 
   before = handlers.mixed_plan(kinds, List.filled_by(size, i => "t{size - i}")).before
   check(before.map(step => step.handler) == List.filled_by(size, i => size - i))
-  check(Clock.monotonic() - start < 10s)
 }
 
 // Each kind goes ahead of all that are listed before it.
@@ -225,12 +225,10 @@ fn ask_about(kinds: Hierarchy, handlers: Handlers<Int>, mix: [Text]) {
 }
 
 fn repeated_kind(times: Size) {
-  start = Clock.monotonic()
   kinds = numbered(1_000, i => [i - 1])
   var handlers = Handlers<Int>.new()
   handlers.add(kinds, "0", :main, 1)
   check(
     handlers.mixed_plan(kinds, List.filled_by(times, _ => "999")) == handlers.plan(kinds, "999")
   )
-  check(Clock.monotonic() - start < 1s)
 }
