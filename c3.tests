@@ -26,6 +26,10 @@ test "a list that only waits for the ring is left out of it" {
   expect ring([[9], [1, 2, 9], [2, 1]]) == [(1, 1, 2), (2, 2, 1)]
 }
 
+test "the search for a ring comes round to a list, and not just to the same head" {
+  expect ring([[1], [1, 2], [2, 1]]) == [(2, 2, 1), (1, 1, 2)]
+}
+
 // With so few items, the lists often overlap.
 type Item = Int where 0 <= it < 8
 

@@ -1,8 +1,8 @@
 import lineage { Declaration, Hierarchy, Refusal }
 import random
-import ./model
 import ./clash_checks { check_cycle, check_ring }
-import ./samples { hierarchy, parse, random_declaration, refusal_of }
+import ./model
+import ./samples { document_kinds, hierarchy, parse, random_declaration, refusal_of }
 
 expect Hierarchy.of([]).declarations().is_empty()
 
@@ -72,6 +72,21 @@ test "of a batch's names that are taken or used twice, the first is reported, be
 
   refusal = refusal_of(() => kinds.declare_all(parse(batch)))
   expect "{refusal}".starts_with("can't declare {refused}: ")
+}
+
+test "a batch is checked for names, then for cycles, and then kind by kind, parents first" {
+  var kinds = document_kinds()
+  (batch, message): (Str, Str) = each(
+    ("A; A Node; A Draft", "can't declare A(Node): the batch also has A()"),
+    (
+      "A Nobody; B C; C B",
+      "can't declare B(C): B(C) puts B before its parent C; C(B) puts C before its parent B",
+    ),
+    ("A B Nobody; B Node Node", "can't declare B(Node, Node): it lists Node twice"),
+  )
+
+  refusal = refusal_of(() => kinds.declare_all(parse(batch)))
+  expect "{refusal}" == message
 }
 
 test "the order of a batch makes no difference" (seed: u64) {

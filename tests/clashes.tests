@@ -1,7 +1,7 @@
 import lineage { Clash, Declaration }
 import random
 import ./clash_checks { check_ring }
-import ./samples { Drawn, hierarchy, parse, random_hierarchy, refusal_of }
+import ./samples { Drawn, documents, hierarchy, parse, random_hierarchy, refusal_of }
 
 // Returns the clash that the last of the declarations causes.
 fn clash_of(text: Str) -> Clash {
@@ -39,6 +39,11 @@ test "the blame goes to the kinds that set the order, and not to those that inhe
 test "three parents clash though any two of them agree" {
   clash = clash_of("A; B; C; X A B; Y B C; W C A; Z X Y W")
   expect clash.declarations() == parse("Z X Y W; X A B; Y B C; W C A")
+}
+
+test "a ring starts where the search for it came round, and not at the first parent in it" {
+  expect clash_of("{documents}; Footnote Pull Citation Bookmark").declarations()
+    == parse("Footnote Pull Citation Bookmark; Bookmark Link Quote; Citation Quote Link")
 }
 
 test "parents that are listed far apart make one demand" {

@@ -1,12 +1,10 @@
 import lineage { Declaration, Handlers, MixRefusal, Plan, Role, Step }
 import random
-import ./model
 import ./clash_checks { check_demands }
-import ./samples { Drawn, hierarchy, names, parse, random_hierarchy, refusal_of }
+import ./model
+import ./samples { Drawn, documents, hierarchy, names, parse, random_hierarchy, refusal_of }
 
-const declared =
-  "Node; Quote Node; Link Node; Citation Quote Link; Bookmark Link Quote; Pull Quote; "
-    + "Draft; Locked; Sealed Locked; Frozen Locked; Tracked; Edited Tracked"
+const declared = "{documents}; Sealed Locked; Frozen Locked; Tracked; Edited Tracked"
 
 const kinds = hierarchy(declared)
 
@@ -88,6 +86,25 @@ test "kinds whose orders disagree can't be mixed, and the declarations to blame 
     == "can't mix Footnote, Locked, Bookmark: Citation(Quote, Link) lists Quote before Link; "
       + "Bookmark(Link, Quote) lists Link before Quote"
   expect disagreeing.mixed_order(["Citation", "Bookmark", "Nobody"]) fails :unknown_kind("Nobody")
+}
+
+test "a mix's clash has the demands that a declaration's has, in the same order" {
+  var more = hierarchy("{declared}; P Draft; Q Locked; X P Q; Y Locked Draft")
+  (mix, demands): (List<Text>, Text) = each(
+    (
+      ["X", "Y"],
+      "X(P, Q) merges its ancestors with Draft before Locked; "
+        + "Y(Locked, Draft) lists Locked before Draft",
+    ),
+    (
+      ["Pull", "Citation", "Bookmark"],
+      "Bookmark(Link, Quote) lists Link before Quote; Citation(Quote, Link) lists Quote before Link",
+    ),
+  )
+
+  listed = mix.join(", ")
+  expect "{refusal_of(() => more.mixed_order(mix))}" == "can't mix {listed}: {demands}"
+  expect "{refusal_of(() => more.declare("Z", mix))}" == "can't declare Z({listed}): {demands}"
 }
 
 test "three kinds can clash though any two of them mix" {

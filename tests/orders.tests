@@ -1,7 +1,7 @@
 import lineage { Declaration, Hierarchy, UnknownKind }
 import random
 import ./model
-import ./samples { Drawn, hierarchy, random_hierarchy, refusal_of }
+import ./samples { Drawn, document_kinds, hierarchy, random_hierarchy, refusal_of }
 
 expect hierarchy("A").order("A") == ["A"]
 expect hierarchy("A").order("B") fails UnknownKind { kind: "B" }
@@ -51,6 +51,20 @@ test "a bad declaration is refused with its reason, and changes nothing" {
   refusal = refusal_of(() => kinds.declare(kind, parents))
   expect "{refusal}" == message
   expect kinds.declarations() == before and not kinds.has("C")
+}
+
+test "a taken name is reported first, then the first bad parent, and only then a clash" {
+  var kinds = document_kinds()
+  (kind, parents, problem): (Str, List<Text>, Str) = each(
+    ("Quote", ["Nobody"], "Quote(Node) is already declared"),
+    ("A", ["Nobody", "Node", "Node"], "its parent Nobody isn't declared"),
+    ("A", ["Node", "Node", "Nobody"], "it lists Node twice"),
+    ("A", ["A", "Nobody"], "A(A, Nobody) puts A before its parent A"),
+    ("A", ["Node", "Quote", "Nobody"], "its parent Nobody isn't declared"),
+  )
+
+  refusal = refusal_of(() => kinds.declare(kind, parents))
+  expect "{refusal}" == "can't declare {kind}({parents.join(", ")}): {problem}"
 }
 
 test "it accepts and orders kinds just as the textbook does" (seed: u64) {

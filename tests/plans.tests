@@ -1,13 +1,9 @@
 import lineage { Handlers, Plan, Role, Step, UnknownKind }
 import random
 import ./model
-import ./samples { Drawn, hierarchy }
+import ./samples { Drawn, hierarchy, values }
 
 const diamond = "O; A O; B O; C A B; Other O"
-
-fn handlers_of<T: Owned + Copy>(steps: [Step<T>]) -> List<T> {
-  steps.map(step => copy step.handler)
-}
 
 test "a diamond's handlers each appear once, and after handlers go the other way" {
   kinds = hierarchy(diamond)
@@ -17,10 +13,10 @@ test "a diamond's handlers each appear once, and after handlers go the other way
   }
 
   plan = handlers.plan(kinds, "C")
-  expect handlers_of(plan.wrappers) == ["wrapper C", "wrapper A", "wrapper B", "wrapper O"]
-  expect handlers_of(plan.before) == ["before C", "before A", "before B", "before O"]
-  expect handlers_of(plan.main) == ["main C", "main A", "main B", "main O"]
-  expect handlers_of(plan.after) == ["after O", "after B", "after A", "after C"]
+  expect values(plan.wrappers) == ["wrapper C", "wrapper A", "wrapper B", "wrapper O"]
+  expect values(plan.before) == ["before C", "before A", "before B", "before O"]
+  expect values(plan.main) == ["main C", "main A", "main B", "main O"]
+  expect values(plan.after) == ["after O", "after B", "after A", "after C"]
   expect plan.after.map(step => copy step.kind) == ["O", "B", "A", "C"]
 }
 
@@ -33,7 +29,7 @@ test "handlers on one kind are all kept, and the after handlers mirror the befor
   }
 
   plan = handlers.plan(kinds, "C")
-  expect handlers_of(plan.before) == [1, 2, 2, 3] and handlers_of(plan.after) == [3, 2, 2, 1]
+  expect values(plan.before) == [1, 2, 2, 3] and values(plan.after) == [3, 2, 2, 1]
 }
 
 test "a kind with no handlers has an empty plan" {

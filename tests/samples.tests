@@ -63,9 +63,12 @@ pub fn random_hierarchy(
   drawn
 }
 
-pub fn document_kinds() -> Hierarchy {
-  hierarchy("Node; Quote Node; Link Node; Citation Quote Link")
-}
+pub const documents = "Node; Quote Node; Link Node; Citation Quote Link; Bookmark Link Quote; "
+  + "Pull Quote; Draft; Locked"
+
+pub fn document_kinds() -> Hierarchy { hierarchy(documents) }
+
+pub fn values<T: Owned + Copy>(steps: [Step<T>]) -> List<T> { steps.map(step => copy step.handler) }
 
 // Lists the steps' names, with "-" for a step that has none.
 pub fn names(steps: [Step<Int>]) -> Text { steps.map(step => copy step.name else "-").join(" ") }
