@@ -4,8 +4,8 @@ must not panic
 
 part proofs/merging
 
-// Says that the list or declaration numbered `source` puts `first` somewhere before `second`.
-pub data Link { source: Int, first: Int, second: Int }
+import ./rings { Link, is_ring }
+import ./sequences { has_no_repeats, keeps, never_reverses }
 
 // The links of a merge that's stuck form a ring.
 pub type Outcome = merged(List<Int>) | stuck(List<Link>)
@@ -17,92 +17,6 @@ type Queue { items: List<Int>, at: Size = 0 } where at <= items.size
 fn Queue.head(self) -> Int? { @items.get(@at) }
 
 fn Queue.tail(self) -> [Int] { @items[min(@at + 1, @items.size)..] }
-
-// `order` has every item of `list`, and no two of them the other way round.
-pub spec fn keeps<T: Exact + Equal>(order: [T], list: [T]) -> Bool {
-  (every item in list { order.has(item) }) and never_reverses(order, list)
-}
-
-pub spec fn never_reverses<T: Exact + Equal>(order: [T], list: [T]) -> Bool {
-  every i in 0..list.size, j in 0..list.size, a in 0..order.size, b in 0..order.size {
-    if i < j and order[a] == list[i] and order[b] == list[j] { a < b }
-  }
-}
-
-pub spec fn has_no_repeats<T: Exact + Equal>(order: [T]) -> Bool {
-  every a in 0..order.size, b in 0..a { order[a] != order[b] }
-}
-
-pub spec fn is_before<T: Exact + Equal>(list: [T], first: T, second: T) -> Bool {
-  any j in 0..list.size, i in 0..j { list[i] == first and list[j] == second }
-}
-
-// The links lead from `start` to `goal`, with each one's `second` as the next one's `first`.
-pub spec fn is_path(links: [Link], start: Int, goal: Int) -> Bool {
-  links.size > 0
-    and links[0].first == start
-    and links[links.size - 1].second == goal
-    and every i in 1..links.size { links[i - 1].second == links[i].first }
-}
-
-pub spec fn is_ring(links: [Link]) -> Bool {
-  links.size > 0 and is_path(links, links[0].first, links[0].first)
-}
-
-pub spec fn Link.is_in(self, lists: [List<Int>]) -> Bool {
-  0 <= @source < lists.size and is_before(lists[@source], @first, @second)
-}
-
-// `order` has each item of the lists once and no others, keeps the order of every list, and chooses
-// as C3 does wherever that leaves a choice.
-pub spec fn is_c3_merge<T: Exact + Equal>(order: [T], lists: [List<T>]) -> Bool {
-  has_no_repeats(order)
-    and (every list in lists { keeps(order, list) })
-    and (every item in order {
-      any list in lists { list.has(item) }
-    })
-    and every at, item in order { is_first_choice(lists, order[..at], item) }
-}
-
-// No item that could come next is in an earlier list than `item` is.
-pub spec fn is_first_choice<T: Exact + Equal>(lists: [List<T>], placed: [T], item: T) -> Bool {
-  every i, list in lists, other in list {
-    if could_come_next(lists, placed, other) {
-      any j in 0..=i { lists[j].has(item) }
-    }
-  }
-}
-
-// The item hasn't been placed, but everything that a list puts before it has.
-pub spec fn could_come_next<T: Exact + Equal>(lists: [List<T>], placed: [T], item: T) -> Bool {
-  not placed.has(item) and every list in lists, i in 0..list.size, j in 0..i {
-    if list[i] == item { placed.has(list[j]) }
-  }
-}
-
-// No other list has any of the items of the list numbered `source`.
-pub spec fn is_unshared<T: Exact + Equal>(lists: [List<T>], source: Int) -> Bool {
-  0 <= source < lists.size
-    and every item in lists[source], i, other in lists { i == source or not other.has(item) }
-}
-
-// The order has all of that list before any item that only later lists have.
-pub spec fn goes_in_turn<T: Exact + Equal>(order: [T], lists: [List<T>], source: Int) -> Bool {
-  0 <= source < lists.size and every at, item in order {
-    (any i in 0..=source { lists[i].has(item) })
-      or every own in lists[source] { order[..at].has(own) }
-  }
-}
-
-// One of the first `count` lists has the item.
-pub spec fn is_in_first<T: Exact + Equal>(lists: [List<T>], count: Int, item: T) -> Bool {
-  any i, list in lists { i < count and list.has(item) }
-}
-
-// No item is in the lists too often for an Int to count.
-pub spec fn can_be_counted(lists: [List<Int>]) -> Bool {
-  every item: Int { lists.sum(list => list.count_of(item)) <= Int.max_value() }
-}
 
 // Merges the lists into one that has each of their items once, and keeps the order of every list.
 // The next item is always the first head that isn't in any tail.
@@ -164,75 +78,6 @@ pub fn merge(lists: [List<Int>]) -> Outcome {
   }
 
   :stuck(find_ring(queues, unfinished))
-}
-
-// `is_c3_merge` leaves no choice, so it says what the order is.
-pub proof fn only_one_merge<T: Exact + Equal>(lists: [List<T>], a: [T], b: [T]) {
-  require is_c3_merge(a, lists), is_c3_merge(b, lists)
-  claim a == b
-
-  merges_start_alike(lists, a, b, min(a.size, b.size))
-}
-
-pub proof fn one_list_merges_to_itself<T: Exact + Equal>(lists: [List<T>]) {
-  require lists.size == 1, has_no_repeats(lists[0])
-  claim is_c3_merge(lists[0], lists)
-}
-
-// Nothing can hold back a list that shares no item, so no later list gets ahead of it.
-pub proof fn unshared_list_goes_in_turn<T: Exact + Equal>(
-  order: [T],
-  lists: [List<T>],
-  source: Int,
-) {
-  require is_c3_merge(order, lists), is_unshared(lists, source)
-  claim goes_in_turn(order, lists, source)
-
-  prove every at, item in order {
-    (any i in 0..=source { lists[i].has(item) })
-      or every own in lists[source] { order[..at].has(own) }
-  } by {
-    if not any i in 0..=source { lists[i].has(item) } {
-      unshared_items_are_placed(lists, source, order[..at], item, lists[source].size)
-    }
-  }
-}
-
-// If the first lists share no item with the rest, only their own items come before any of theirs.
-pub proof fn first_lists_go_first<T: Exact + Equal>(
-  order: [T],
-  lists: [List<T>],
-  count: Int,
-  earlier: Int,
-  later: Int,
-) {
-  require is_c3_merge(order, lists), 0 <= earlier < later < order.size
-  require is_in_first(lists, count, order[later])
-  require every i, list in lists, item in list {
-    if is_in_first(lists, count, item) { i < count }
-  }
-
-  decreases later
-  claim is_in_first(lists, count, order[earlier])
-
-  // The first of their items to come after `earlier` could have come in its place.
-  prove every between in earlier + 1..later {
-    if is_in_first(lists, count, order[between]) { is_in_first(lists, count, order[earlier]) }
-  } by {
-    first_lists_go_first(order, lists, count, earlier, between)
-  }
-
-  if is_in_first(lists, count, order[earlier]) { return }
-  prove could_come_next(lists, order[..earlier], order[later])
-}
-
-pub proof fn lists_without_repeats_can_be_counted(lists: [List<Int>]) {
-  require lists.size <= Int.max_value(), every list in lists { has_no_repeats(list) }
-  claim can_be_counted(lists)
-
-  prove every item: Int { lists.sum(list => list.count_of(item)) <= lists.size } by {
-    prove every list in lists { list.count_of(item) <= 1 }
-  }
 }
 
 // Counts how often each item is in a tail, so that testing a head doesn't take a search.
@@ -334,4 +179,38 @@ fn find_holders(queues: [Queue]) -> Map<Int, Int> {
   }
 
   holder_of
+}
+
+// The claims above are written in terms of these definitions, which are never compiled.
+
+// `order` has each item of the lists once and no others, keeps the order of every list, and chooses
+// as C3 does wherever that leaves a choice.
+pub spec fn is_c3_merge<T: Exact + Equal>(order: [T], lists: [List<T>]) -> Bool {
+  has_no_repeats(order)
+    and (every list in lists { keeps(order, list) })
+    and (every item in order {
+      any list in lists { list.has(item) }
+    })
+    and every at, item in order { is_first_choice(lists, order[..at], item) }
+}
+
+// No item that could come next is in an earlier list than `item` is.
+pub spec fn is_first_choice<T: Exact + Equal>(lists: [List<T>], placed: [T], item: T) -> Bool {
+  every i, list in lists, other in list {
+    if could_come_next(lists, placed, other) {
+      any j in 0..=i { lists[j].has(item) }
+    }
+  }
+}
+
+// The item hasn't been placed, but everything that a list puts before it has.
+pub spec fn could_come_next<T: Exact + Equal>(lists: [List<T>], placed: [T], item: T) -> Bool {
+  not placed.has(item) and every list in lists, i in 0..list.size, j in 0..i {
+    if list[i] == item { placed.has(list[j]) }
+  }
+}
+
+// No item is in the lists too often for an Int to count.
+pub spec fn can_be_counted(lists: [List<Int>]) -> Bool {
+  every item: Int { lists.sum(list => list.count_of(item)) <= Int.max_value() }
 }

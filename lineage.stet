@@ -20,11 +20,10 @@ part proofs/planning
 part proofs/refusing
 part proofs/registering
 
-import ./c3 {
-  Link, could_come_next, has_no_repeats, is_before, is_c3_merge, is_first_choice, is_path, is_ring,
-  keeps, never_reverses,
-}
+import ./c3 { could_come_next, is_c3_merge, is_first_choice }
 import ./lineups { Lineup, Ring, can_be_met, has_name, is_best_order, is_made, is_ring_among }
+import ./rings { Link, is_path, is_ring }
+import ./sequences { has_no_repeats, is_before, keeping_is_transitive, keeps }
 
 // A kind and its parents. A parent that's listed earlier takes precedence.
 pub data Declaration { kind: Text, parents: List<Text> = [] }

@@ -5,7 +5,7 @@ must not panic
 
 part proofs/wishing
 
-import ./c3 { Link, is_ring }
+import ./rings { Link, is_ring }
 import ./sorting { has_each_once, is_linked }
 
 // Says that the handler named `by` wishes `first` to be ahead of `second`, and is one of the two.

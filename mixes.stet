@@ -41,7 +41,7 @@ pub fn Hierarchy.mixed_order(self, mix: [Text]) -> List<Text> fails MixRefusal {
   // later ones bring.
   claim if succeeds {
     every i in 0..orders.size {
-      if c3.is_unshared(orders, i) { c3.goes_in_turn(result, orders, i) }
+      if is_unshared(orders, i) { goes_in_turn(result, orders, i) }
     }
   }
 
@@ -216,6 +216,20 @@ pub spec fn Hierarchy.orders_of(self, mix: [Text]) -> [List<Text>] {
   claim result.size == mix.size and every i, kind in mix { result[i] == @order_of(kind) }
 
   mix.map(kind => @order_of(kind))
+}
+
+// No other list has any of the items of the list numbered `source`.
+pub spec fn is_unshared<T: Exact + Equal>(lists: [List<T>], source: Int) -> Bool {
+  0 <= source < lists.size
+    and every item in lists[source], i, other in lists { i == source or not other.has(item) }
+}
+
+// The order has all of that list before any item that only later lists have.
+pub spec fn goes_in_turn<T: Exact + Equal>(order: [T], lists: [List<T>], source: Int) -> Bool {
+  0 <= source < lists.size and every at, item in order {
+    (any i in 0..=source { lists[i].has(item) })
+      or every own in lists[source] { order[..at].has(own) }
+  }
 }
 
 // A mix's first family is its first kind, that one's listed descendants, and all their ancestors.

@@ -4,7 +4,8 @@ must not panic
 
 part proofs/placing
 
-import ./c3 { Link, has_no_repeats, is_ring }
+import ./rings { Link, is_ring }
+import ./sequences { has_no_repeats }
 
 // The links of a sort that's stuck form a ring.
 pub type Outcome = sorted(List<Int>) | stuck(List<Link>)

@@ -1,4 +1,4 @@
-// The terms and lemmas that the proof of `merge` uses.
+// The terms and lemmas that the proofs of `merge` and of its callers use.
 
 part of c3
 
@@ -73,6 +73,15 @@ proof fn advancing_leaves_fewer(before: [Queue], after: [Queue], item: Int) {
 
   if before.size > 0 {
     advancing_leaves_fewer(before[..before.size - 1], after[..after.size - 1], item)
+  }
+}
+
+pub proof fn lists_without_repeats_can_be_counted(lists: [List<Int>]) {
+  require lists.size <= Int.max_value(), every list in lists { has_no_repeats(list) }
+  claim can_be_counted(lists)
+
+  prove every item: Int { lists.sum(list => list.count_of(item)) <= lists.size } by {
+    prove every list in lists { list.count_of(item) <= 1 }
   }
 }
 
@@ -151,6 +160,14 @@ proof fn no_head_is_early(queues: [Queue], order: [Int], count: Int) {
   if count > 0 { no_head_is_early(queues, order, count - 1) }
 }
 
+// `is_c3_merge` leaves no choice, so it says what the order is.
+pub proof fn only_one_merge<T: Exact + Equal>(lists: [List<T>], a: [T], b: [T]) {
+  require is_c3_merge(a, lists), is_c3_merge(b, lists)
+  claim a == b
+
+  merges_start_alike(lists, a, b, min(a.size, b.size))
+}
+
 proof fn merges_start_alike<T: Exact + Equal>(lists: [List<T>], a: [T], b: [T], count: Int) {
   require is_c3_merge(a, lists), is_c3_merge(b, lists), 0 <= count <= min(a.size, b.size)
   claim a[..count] == b[..count]
@@ -175,22 +192,4 @@ proof fn only_one_first_choice<T: Exact + Equal>(
   claim a == b or every i in 0..count { not lists[i].has(a) and not lists[i].has(b) }
 
   if count > 0 { only_one_first_choice(lists, placed, a, b, count - 1) }
-}
-
-// The first of the list's items that wasn't placed could have come next, and ahead of `item`.
-proof fn unshared_items_are_placed<T: Exact + Equal>(
-  lists: [List<T>],
-  source: Int,
-  placed: [T],
-  item: T,
-  count: Int,
-) {
-  require is_unshared(lists, source), has_no_repeats(lists[source])
-  require is_first_choice(lists, placed, item), not any i in 0..=source { lists[i].has(item) }
-  require 0 <= count <= lists[source].size
-  claim every i in 0..count { placed.has(lists[source][i]) }
-
-  if count > 0 {
-    unshared_items_are_placed(lists, source, placed, item, count - 1)
-  }
 }

@@ -27,7 +27,7 @@ proof fn mix_is_in_order(hierarchy: Hierarchy, mix: [Text], order: [Text]) {
 
   claim if mix.size == 1 { order == hierarchy.order_of(mix[0]) }
   claim every i in 0..mix.size {
-    if c3.is_unshared(orders, i) { c3.goes_in_turn(order, orders, i) }
+    if is_unshared(orders, i) { goes_in_turn(order, orders, i) }
   }
 
   prove every i, listed in mix, kind in orders[i] {
@@ -45,14 +45,14 @@ proof fn mix_is_in_order(hierarchy: Hierarchy, mix: [Text], order: [Text]) {
 
   if mix.size == 1 {
     names_are_in_order(hierarchy, mix[0])
-    c3.one_list_merges_to_itself(orders)
+    one_list_merges_to_itself(orders)
     c3.only_one_merge(orders, order, orders[0])
   }
 
   prove every i in 0..mix.size {
-    if c3.is_unshared(orders, i) { c3.goes_in_turn(order, orders, i) }
+    if is_unshared(orders, i) { goes_in_turn(order, orders, i) }
   } by {
-    c3.unshared_list_goes_in_turn(order, orders, i)
+    unshared_list_goes_in_turn(order, orders, i)
   }
 }
 
@@ -169,7 +169,7 @@ proof fn family_comes_first(hierarchy: Hierarchy, mix: [Text], order: [Text]) {
   prove every j, later in order, i in 0..j {
     if hierarchy.is_in_family(mix, later) { hierarchy.is_in_family(mix, order[i]) }
   } by {
-    c3.first_lists_go_first(order, orders, heirs, i, j)
+    first_lists_go_first(order, orders, heirs, i, j)
   }
 }
 
@@ -181,11 +181,11 @@ proof fn family_is_in_first(hierarchy: Hierarchy, mix: [Text], heirs: Int) {
   require every i, kind in ranked { (i < heirs) == hierarchy.order_of(kind).has(mix[0]) }
 
   claim every item: Text {
-    hierarchy.is_in_family(mix, item) == c3.is_in_first(orders, heirs, item)
+    hierarchy.is_in_family(mix, item) == is_in_first(orders, heirs, item)
   }
 
   claim every i, list in orders, item in list {
-    if c3.is_in_first(orders, heirs, item) { i < heirs }
+    if is_in_first(orders, heirs, item) { i < heirs }
   }
 
   prove every i, list in orders, item in list {
@@ -193,4 +193,77 @@ proof fn family_is_in_first(hierarchy: Hierarchy, mix: [Text], heirs: Int) {
   } by {
     prove mix.has(ranked[i]) and hierarchy.order_of(ranked[i]).has(item)
   }
+}
+
+// The rest is true of any C3 merge, but only mixes need it.
+
+// One of the first `count` lists has the item.
+spec fn is_in_first<T: Exact + Equal>(lists: [List<T>], count: Int, item: T) -> Bool {
+  any i, list in lists { i < count and list.has(item) }
+}
+
+proof fn one_list_merges_to_itself<T: Exact + Equal>(lists: [List<T>]) {
+  require lists.size == 1, has_no_repeats(lists[0])
+  claim is_c3_merge(lists[0], lists)
+}
+
+// Nothing can hold back a list that shares no item, so no later list gets ahead of it.
+proof fn unshared_list_goes_in_turn<T: Exact + Equal>(order: [T], lists: [List<T>], source: Int) {
+  require is_c3_merge(order, lists), is_unshared(lists, source)
+  claim goes_in_turn(order, lists, source)
+
+  prove every at, item in order {
+    (any i in 0..=source { lists[i].has(item) })
+      or every own in lists[source] { order[..at].has(own) }
+  } by {
+    if not any i in 0..=source { lists[i].has(item) } {
+      unshared_items_are_placed(lists, source, order[..at], item, lists[source].size)
+    }
+  }
+}
+
+// The first of the list's items that wasn't placed could have come next, and ahead of `item`.
+proof fn unshared_items_are_placed<T: Exact + Equal>(
+  lists: [List<T>],
+  source: Int,
+  placed: [T],
+  item: T,
+  count: Int,
+) {
+  require is_unshared(lists, source), has_no_repeats(lists[source])
+  require is_first_choice(lists, placed, item), not any i in 0..=source { lists[i].has(item) }
+  require 0 <= count <= lists[source].size
+  claim every i in 0..count { placed.has(lists[source][i]) }
+
+  if count > 0 {
+    unshared_items_are_placed(lists, source, placed, item, count - 1)
+  }
+}
+
+// If the first lists share no item with the rest, only their own items come before any of theirs.
+proof fn first_lists_go_first<T: Exact + Equal>(
+  order: [T],
+  lists: [List<T>],
+  count: Int,
+  earlier: Int,
+  later: Int,
+) {
+  require is_c3_merge(order, lists), 0 <= earlier < later < order.size
+  require is_in_first(lists, count, order[later])
+  require every i, list in lists, item in list {
+    if is_in_first(lists, count, item) { i < count }
+  }
+
+  decreases later
+  claim is_in_first(lists, count, order[earlier])
+
+  // The first of their items to come after `earlier` could have come in its place.
+  prove every between in earlier + 1..later {
+    if is_in_first(lists, count, order[between]) { is_in_first(lists, count, order[earlier]) }
+  } by {
+    first_lists_go_first(order, lists, count, earlier, between)
+  }
+
+  if is_in_first(lists, count, order[earlier]) { return }
+  prove could_come_next(lists, order[..earlier], order[later])
 }

@@ -49,11 +49,6 @@ proof fn adding_keeps_all_in_order(kinds: [Kind], ancestors: [Id], added: Kind) 
   prove every ancestor in ancestors { inherits_order(kinds, added, ancestor) }
 }
 
-proof fn keeping_is_transitive<T: Exact + Equal>(outer: [T], middle: [T], inner: [T]) {
-  require keeps(outer, middle), keeps(middle, inner)
-  claim keeps(outer, inner)
-}
-
 spec fn all_follow_c3(kinds: [Kind]) -> Bool {
   every kind in kinds { follows_c3(kinds, kind) }
 }
