@@ -9,6 +9,12 @@ pub data Clash { refused: Declaration, demands: List<Demand> }
 // Says that a declaration needs the kind `first` to come before the kind `second`.
 pub data Demand { declaration: Declaration, first: Text, second: Text }
 
+Demand is Edge {
+  End = Text
+  spec fn first(self) -> Text { @first }
+  spec fn second(self) -> Text { @second }
+}
+
 pub type Reason =
   | parent  // The declaration makes `second` a parent of `first`.
   | listed  // It lists both as parents, in this order.
@@ -79,7 +85,7 @@ fn Hierarchy.explain(self, refused: Declaration, parents: [Id], ring: [Link]) ->
     invariant if done == 0 {
       demands.size == 0
     } else {
-      leads(demands, name_of(names, ring[0].first), name_of(names, ring[done - 1].second))
+      is_path(demands, name_of(names, ring[0].first), name_of(names, ring[done - 1].second))
     }
 
     demands.append(@demands_behind(refused, parents, link))
@@ -92,7 +98,7 @@ fn Hierarchy.demands_behind(self, refused: Declaration, parents: [Id], link: Lin
   proved require not @has(refused.kind) and are_ids(@kinds.keys(), parents)
   proved require refused.parents == named(@kinds.keys(), parents)
   proved require link.is_in(id_lists(@kinds.values(), parents))
-  claim leads(result, name_of(@kinds.keys(), link.first), name_of(@kinds.keys(), link.second))
+  claim is_path(result, name_of(@kinds.keys(), link.first), name_of(@kinds.keys(), link.second))
   claim every demand in result { @is_bound_by(refused, demand) }
 
   if link.source == parents.size { return [@demand(refused, link)] }
@@ -103,7 +109,7 @@ fn Hierarchy.demands_behind(self, refused: Declaration, parents: [Id], link: Lin
 fn Hierarchy.demands_in_order(self, id: Id, link: Link) -> List<Demand> {
   proved require 0 <= id < @kinds.size
     and is_before(@kinds.values()[id].order, link.first, link.second)
-  claim leads(result, name_of(@kinds.keys(), link.first), name_of(@kinds.keys(), link.second))
+  claim is_path(result, name_of(@kinds.keys(), link.first), name_of(@kinds.keys(), link.second))
   claim every demand in result { @inherits_demand(@kinds.key_at(id), demand) }
 
   origins = @origins(id, link.first, link.second)
@@ -318,17 +324,7 @@ fn places_in(lists: [List<Id>]) -> List<Place> {
 
 // The claims about clashes are written in terms of these definitions, which are never compiled.
 
-// The demands lead from `start` to `goal`, with each one's `second` as the next one's `first`.
-pub spec fn leads(demands: [Demand], start: Text, goal: Text) -> Bool {
-  demands.size > 0
-    and demands[0].first == start
-    and demands[demands.size - 1].second == goal
-    and every i in 1..demands.size { demands[i - 1].second == demands[i].first }
-}
-
-pub spec fn Clash.is_ring(self) -> Bool {
-  @demands.size > 0 and leads(@demands, @demands[0].first, @demands[0].first)
-}
+pub spec fn Clash.is_ring(self) -> Bool { is_ring(@demands) }
 
 // The refused kind inherits from itself, by way of some of these declarations.
 pub spec fn Clash.is_cycle_in(self, declarations: [Declaration]) -> Bool {

@@ -5,11 +5,17 @@ must not panic
 
 part proofs/wishing
 
-import ./rings { Link, is_ring }
+import ./rings { Edge, Link, is_simple_ring }
 import ./sorting { has_each_once, is_linked }
 
 // Says that the handler named `by` wishes `first` to be ahead of `second`, and is one of the two.
 pub data Wish { by: Text, first: Text, second: Text }
+
+pub Wish is Edge {
+  End = Text
+  spec fn first(self) -> Text { @first }
+  spec fn second(self) -> Text { @second }
+}
 
 pub Wish is Shown {
   fn text(self) -> Text { "{@by} puts {@first} ahead of {@second}" }
@@ -294,22 +300,14 @@ pub spec fn Tag.is_contradictory(self) -> Bool {
   @ahead_of.has(@name) or @behind.has(@name) or any name in @ahead_of { @behind.has(name) }
 }
 
-// The wishes go round just once, so none of them is outside the ring.
-pub spec fn goes_round(ring: [Wish]) -> Bool {
-  ring.size > 0
-    and ring[ring.size - 1].second == ring[0].first
-    and (every i in 1..ring.size { ring[i - 1].second == ring[i].first })
-    and every i in 0..ring.size, j in 0..i { ring[i].first != ring[j].first }
-}
-
 // It's a ring of this handler's own wishes, in which the other name needn't be there.
 pub spec fn Tag.clashes_alone(self, ring: [Wish]) -> Bool {
-  goes_round(ring) and every wish in ring { @makes(wish) }
+  is_simple_ring(ring) and every wish in ring { @makes(wish) }
 }
 
 // It's a ring of wishes that these handlers make about each other.
 pub spec fn is_ring_among(ring: [Wish], tags: [Tag?]) -> Bool {
-  goes_round(ring) and every wish in ring { has_name(tags, wish.first) and is_made(tags, wish) }
+  is_simple_ring(ring) and every wish in ring { has_name(tags, wish.first) and is_made(tags, wish) }
 }
 
 pub spec fn is_made(tags: [Tag?], wish: Wish) -> Bool {

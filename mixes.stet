@@ -184,7 +184,7 @@ fn Hierarchy.explain_mix(self, ids: [Id], ring: [Link]) -> List<Demand> {
     invariant if done == 0 {
       demands.size == 0
     } else {
-      leads(demands, name_of(names, ring[0].first), name_of(names, ring[done - 1].second))
+      is_path(demands, name_of(names, ring[0].first), name_of(names, ring[done - 1].second))
     }
 
     // Each demand comes from the order that its link was in.
@@ -263,9 +263,7 @@ pub spec fn Hierarchy.justifies_for_mix(self, refusal: MixRefusal, mix: [Text]) 
 
 // The demands form a ring, and each is really made by one of the mix's kinds or their ancestors.
 pub spec fn Hierarchy.has_conflict_in_mix(self, mix: [Text], demands: [Demand]) -> Bool {
-  demands.size > 0
-    and leads(demands, demands[0].first, demands[0].first)
-    and every demand in demands {
-      any kind in mix { @inherits_demand(kind, demand) }
-    }
+  is_ring(demands) and every demand in demands {
+    any kind in mix { @inherits_demand(kind, demand) }
+  }
 }

@@ -4,7 +4,7 @@ must not panic
 
 part proofs/placing
 
-import ./rings { Link, is_ring }
+import ./rings { Link, is_simple_ring }
 import ./sequences { has_no_repeats }
 
 // The links of a sort that's stuck form a ring.
@@ -41,10 +41,6 @@ pub spec fn favors_lower(order: [Int], links: [Link]) -> Bool {
   }
 }
 
-pub spec fn visits_each_once(ring: [Link]) -> Bool {
-  every i in 0..ring.size, j in 0..i { ring[i].first != ring[j].first }
-}
-
 // Orders the numbers below `size`, with each link's `first` ahead of its `second`. Where that
 // leaves a choice, 0 is as far ahead as it can be, then 1, and so on.
 //
@@ -59,7 +55,7 @@ pub fn sort(size: Size, links: [Link]) -> Outcome {
   }
 
   claim if result is :stuck(ring) {
-    is_ring(ring) and visits_each_once(ring) and every link in ring { links.has(link) }
+    is_simple_ring(ring) and every link in ring { links.has(link) }
   }
 
   leaders = find_leaders(size, links)
@@ -173,7 +169,7 @@ fn find_ring(links: [Link], waits: [Int], start: Int) -> List<Link> {
     }
   }
 
-  claim is_ring(result) and visits_each_once(result) and every link in result { links.has(link) }
+  claim is_simple_ring(result) and every link in result { links.has(link) }
 
   var link_from = Map<Int, Link>()
   for done, link in reverse links {

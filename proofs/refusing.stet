@@ -38,8 +38,7 @@ proof fn no_union_when_refused(
 }
 
 proof fn parents_get_older(whole: Hierarchy, demands: [Demand], last: Int) {
-  require 0 <= last < demands.size,
-    every i in 1..demands.size { demands[i - 1].second == demands[i].first }
+  require 0 <= last < demands.size, are_joined(demands)
   require every demand in demands { whole.parents_of(demand.first).has(demand.second) }
   claim whole.kinds.position(demands[0].first) is some(child)
     and whole.kinds.position(demands[last].second) is some(ancestor)
@@ -103,7 +102,7 @@ proof fn maker_meets_demand(partial: Hierarchy, whole: Hierarchy, demand: Demand
 
 proof fn met_demands_go_forward(order: [Text], demands: [Demand], last: Int) {
   require has_no_repeats(order), 0 <= last < demands.size
-  require every i in 1..demands.size { demands[i - 1].second == demands[i].first }
+  require are_joined(demands)
   require every demand in demands { is_before(order, demand.first, demand.second) }
   claim is_before(order, demands[0].first, demands[last].second)
 

@@ -37,7 +37,7 @@ spec fn place_of(order: [Int], tags: [Tag?], name: Str) -> Int {
 }
 
 proof fn naming_keeps_ring(ring: [Link], wishes: [Wish], tags: [Tag?]) {
-  require has_unique_names(tags), is_ring(ring), sorting.visits_each_once(ring)
+  require has_unique_names(tags), is_simple_ring(ring)
   require wishes.size == ring.size, every i, wish in wishes { stands_for(tags, wish, ring[i]) }
   claim is_ring_among(wishes, tags)
 }
