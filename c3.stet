@@ -4,11 +4,11 @@ must not panic
 
 part proofs/merging
 
-import ./rings { Link, is_ring }
+import ./rings { ListEdge, is_ring }
 import ./sequences { has_no_repeats, keeps, never_reverses }
 
-// The links of a merge that's stuck form a ring.
-pub type Outcome = merged(List<Int>) | stuck(List<Link>)
+// The edges of a merge that's stuck form a ring.
+pub type Outcome = merged(List<Int>) | stuck(List<ListEdge>)
 
 // One of the lists that are being merged. The items before `at` have been placed, the one at `at`
 // is its head, and those after that are its tail.
@@ -33,7 +33,7 @@ pub fn merge(lists: [List<Int>]) -> Outcome {
   }
 
   claim if result is :stuck(ring) {
-    is_ring(ring) and every link in ring { link.is_in(lists) }
+    is_ring(ring) and every edge in ring { edge.is_in(lists) }
   }
 
   var queues = lists.map(items => Queue { items })
@@ -135,32 +135,32 @@ fn remove_head(edit queues: [Queue], edit in_tails: Map<Int, Int>, item: Int) {
 
 // Once the merge is stuck, every head is in the tail of some queue, and so waits for that queue's
 // head. Going from each queue to the one that it waits for has to come round to one again.
-fn find_ring(queues: [Queue], start: Int) -> List<Link> {
+fn find_ring(queues: [Queue], start: Int) -> List<ListEdge> {
   proved require is_stuck(queues) and is_unfinished(queues, start)
-  claim is_ring(result) and every link in result { is_waiting(queues, link) }
+  claim is_ring(result) and every edge in result { is_waiting(queues, edge) }
 
   holder_of = find_holders(queues)
-  var visited = Set<Int>(), links = List<Link>(), waiting = start
+  var visited = Set<Int>(), edges = List<ListEdge>(), waiting = start
   loop {
-    invariant is_unfinished(queues, waiting) and links.size == visited.size
-    invariant every i, link in links {
-      is_waiting(queues, link)
+    invariant is_unfinished(queues, waiting) and edges.size == visited.size
+    invariant every i, edge in edges {
+      is_waiting(queues, edge)
         and is_unfinished(queues, visited.key_at(i))
-        and queues[visited.key_at(i)].head() == link.second
+        and queues[visited.key_at(i)].head() == edge.second
     }
 
-    invariant every i in 1..links.size { links[i].second == links[i - 1].first }
-    invariant if links.last() is some(last) { queues[waiting].head() == last.first }
+    invariant every i in 1..edges.size { edges[i].second == edges[i - 1].first }
+    invariant if edges.last() is some(last) { queues[waiting].head() == last.first }
     decreases queues.size - visited.size
 
     // No queue is visited twice.
-    proof pigeonhole_in_range(visited.keys(), source => source, 0, queues.size)
-    if visited.position(waiting) is some(ring_start) { return links[ring_start..].reversed() }
+    proof pigeonhole_in_range(visited.keys(), queue => queue, 0, queues.size)
+    if visited.position(waiting) is some(ring_start) { return edges[ring_start..].reversed() }
     visited.add(waiting)
     second = queues[waiting].head() else panic("a queue that waits has a head")
     waiting = holder_of[second]
     first = queues[waiting].head() else panic("a queue with a tail has a head")
-    links.push(Link { source: waiting, first, second })
+    edges.push(ListEdge { list: waiting, first, second })
   }
 }
 
@@ -170,11 +170,11 @@ fn find_holders(queues: [Queue]) -> Map<Int, Int> {
   claim every queue in queues, item in queue.tail() { result.has(item) }
 
   var holder_of = Map<Int, Int>()
-  for source, queue in reverse queues {
+  for holder, queue in reverse queues {
     for done, item in queue.tail() {
       invariant every held in queue.tail()[..done] { holder_of.has(held) }
 
-      holder_of[item] = source
+      holder_of[item] = holder
     }
   }
 

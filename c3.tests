@@ -12,8 +12,8 @@ test "the search starts again from the first list after each item" {
 }
 
 fn ring(lists: [List<Int>]) -> List<(Int, Int, Int)> {
-  :stuck(links) = merge(lists) else panic("the lists were merged")
-  links.map(link => (link.source, link.first, link.second))
+  :stuck(edges) = merge(lists) else panic("the lists were merged")
+  edges.map(edge => (edge.list, edge.first, edge.second))
 }
 
 test "lists that disagree can't be merged" {
@@ -40,11 +40,11 @@ test "it agrees with the textbook merge" (drawn: List<List<Item>>) {
   for count in 0..=lists.size {
     match merge(lists[..count]) {
       :merged(merged) => expect model.merge(lists[..count]) == merged
-      :stuck(links) => {
-        expect model.merge(lists[..count]) is none and not links.is_empty()
-        for i, link in links {
-          expect model.is_before(lists[link.source], link.first, link.second)
-          expect link.second == links[(i + 1) % links.size].first
+      :stuck(edges) => {
+        expect model.merge(lists[..count]) is none and not edges.is_empty()
+        for i, edge in edges {
+          expect model.is_before(lists[edge.list], edge.first, edge.second)
+          expect edge.second == edges[(i + 1) % edges.size].first
         }
       }
     }

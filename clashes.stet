@@ -71,49 +71,55 @@ fn cycle_of(cycle: [Declaration]) -> Clash {
   Clash { refused: cycle[0], demands }
 }
 
-// The sources of the ring's links are positions in `lists_to_merge(parents)`.
-fn Hierarchy.explain(self, refused: Declaration, parents: [Id], ring: [Link]) -> Clash {
+// The ring is in the lists of `lists_to_merge(parents)`.
+fn Hierarchy.explain(self, refused: Declaration, parents: [Id], ring: [ListEdge]) -> Clash {
   proved require not @has(refused.kind) and are_ids(@kinds.keys(), parents)
   proved require refused.parents == named(@kinds.keys(), parents)
   proved require is_ring(ring)
-    and every link in ring { link.is_in(id_lists(@kinds.values(), parents)) }
+    and every edge in ring { edge.is_in(id_lists(@kinds.values(), parents)) }
   claim result.refused == refused and @has_conflict(result)
 
   spec names = @kinds.keys()
   var demands = List<Demand>()
-  for done, link in ring {
+  for done, edge in ring {
     invariant if done == 0 {
       demands.size == 0
     } else {
       is_path(demands, name_of(names, ring[0].first), name_of(names, ring[done - 1].second))
     }
 
-    demands.append(@demands_behind(refused, parents, link))
+    demands.append(@demands_behind(refused, parents, edge))
   }
 
   Clash { refused, demands }
 }
 
-fn Hierarchy.demands_behind(self, refused: Declaration, parents: [Id], link: Link) -> List<Demand> {
+fn Hierarchy.demands_behind(
+  self,
+  refused: Declaration,
+  parents: [Id],
+  edge: ListEdge,
+) -> List<Demand> {
   proved require not @has(refused.kind) and are_ids(@kinds.keys(), parents)
   proved require refused.parents == named(@kinds.keys(), parents)
-  proved require link.is_in(id_lists(@kinds.values(), parents))
-  claim is_path(result, name_of(@kinds.keys(), link.first), name_of(@kinds.keys(), link.second))
+  proved require edge.is_in(id_lists(@kinds.values(), parents))
+  claim is_path(result, name_of(@kinds.keys(), edge.first), name_of(@kinds.keys(), edge.second))
   claim every demand in result { @is_bound_by(refused, demand) }
 
-  if link.source == parents.size { return [@demand(refused, link)] }
-  @demands_in_order(parents[link.source], link)
+  if edge.list == parents.size { return [@demand(refused, edge.first, edge.second)] }
+  @demands_in_order(parents[edge.list], edge)
 }
 
-// Returns the demands that put the link's two kinds that way round in a kind's order.
-fn Hierarchy.demands_in_order(self, id: Id, link: Link) -> List<Demand> {
+// Returns the demands that put the edge's two kinds that way round in a kind's order.
+fn Hierarchy.demands_in_order(self, id: Id, edge: ListEdge) -> List<Demand> {
   proved require 0 <= id < @kinds.size
-    and is_before(@kinds.values()[id].order, link.first, link.second)
-  claim is_path(result, name_of(@kinds.keys(), link.first), name_of(@kinds.keys(), link.second))
+    and is_before(@kinds.values()[id].order, edge.first, edge.second)
+  claim is_path(result, name_of(@kinds.keys(), edge.first), name_of(@kinds.keys(), edge.second))
   claim every demand in result { @inherits_demand(@kinds.key_at(id), demand) }
 
-  origins = @origins(id, link.first, link.second)
-  demands = origins.map(origin => @demand(@declaration_at(origin.source), origin))
+  origins = @origins(id, edge.first, edge.second)
+  demands =
+    origins.map(origin => @demand(@declaration_at(origin.kind), origin.first, origin.second))
   prove every i, demand in demands { @inherits_demand(@kinds.key_at(id), demand) } by {
     naming_keeps_demand(self, origins[i], demand)
     prove @order_of(@kinds.key_at(id)).has(demand.declaration.kind)
@@ -122,45 +128,58 @@ fn Hierarchy.demands_in_order(self, id: Id, link: Link) -> List<Demand> {
   demands
 }
 
-fn Hierarchy.demand(self, take declaration: Declaration, link: Link) -> Demand {
-  proved require 0 <= link.first < @kinds.size and 0 <= link.second < @kinds.size
+fn Hierarchy.demand(self, take declaration: Declaration, first: Id, second: Id) -> Demand {
+  proved require 0 <= first < @kinds.size and 0 <= second < @kinds.size
 
-  Demand { declaration, first: @kinds.key_at(link.first), second: @kinds.key_at(link.second) }
+  Demand { declaration, first: @kinds.key_at(first), second: @kinds.key_at(second) }
 }
 
-// Returns links that lead from `first` to `second`, which a kind's order has that way round. Their
-// sources are the kinds that established this, which may be far above the one that inherited it.
-fn Hierarchy.origins(self, id: Id, first: Id, second: Id) -> List<Link> {
+// Says that the order of `kind` has `first` somewhere before `second`.
+type KindEdge { kind: Id, first: Id, second: Id }
+
+KindEdge is Edge {
+  End = Id
+  spec fn first(self) -> Id { @first }
+  spec fn second(self) -> Id { @second }
+}
+
+fn KindEdge.of(kind: Id, edge: ListEdge) -> KindEdge {
+  KindEdge { kind, first: edge.first, second: edge.second }
+}
+
+// Returns edges that lead from `first` to `second`, which a kind's order has that way round. They
+// belong to the kinds that established this, which may be far above the one that inherited it.
+fn Hierarchy.origins(self, id: Id, first: Id, second: Id) -> List<KindEdge> {
   spec kinds = @kinds.values()
 
   proved require 0 <= id < kinds.size and is_before(kinds[id].order, first, second)
   claim is_path(result, first, second)
-  claim every link in result { kinds[id].order.has(link.source) and is_origin(kinds, link) }
+  claim every edge in result { kinds[id].order.has(edge.kind) and is_origin(kinds, edge) }
 
   order = @kinds.value_at(id).order
   lists = order.map(ancestor => @stated_order(ancestor))
   if shortest_path(lists, first, second) is some(path) {
-    return path.map(link => Link { ..link, source: order[link.source] })
+    return path.map(edge => KindEdge.of(order[edge.list], edge))
   }
 
-  // C3 had a part in it. A kind comes before its ancestors, so a link that's passed up to a parent
+  // C3 had a part in it. A kind comes before its ancestors, so an edge that's passed up to a parent
   // is traced further when that parent's turn comes.
-  var path: List<Link> = [Link { source: id, first, second }]
+  var path: List<KindEdge> = [KindEdge { kind: id, first, second }]
   for done, kind in order {
-    // The path keeps its ends, and the links of the kinds so far can't be traced any further.
+    // The path keeps its ends, and the edges of the kinds so far can't be traced any further.
     invariant is_path(path, first, second)
-    invariant every link in path { is_traced(kinds, order, done, link) }
+    invariant every edge in path { is_traced(kinds, order, done, edge) }
 
-    var traced = List<Link>()
-    for i, link in path {
+    var traced = List<KindEdge>()
+    for i, edge in path {
       invariant if i == 0 { traced.size == 0 } else { is_path(traced, first, path[i - 1].second) }
 
       // Without this, the proof takes a long search, which a user's project would have to repeat.
       invariant every step in traced { is_traced(kinds, order, done + 1, step) }
 
-      steps = if link.source == kind { @pass_up(link) } else { [link] }
+      steps = if edge.kind == kind { @pass_up(edge) } else { [edge] }
       prove every step in steps { is_traced(kinds, order, done + 1, step) } by {
-        if link.source == kind { parents_come_later(kinds, id, done, step) }
+        if edge.kind == kind { parents_come_later(kinds, id, done, step) }
       }
 
       traced.append(steps)
@@ -172,25 +191,25 @@ fn Hierarchy.origins(self, id: Id, first: Id, second: Id) -> List<Link> {
   path
 }
 
-// Returns the links of a kind's declaration and its parents' orders that left it no choice about a
-// link of its own order. If it had a choice, that's just the link itself.
-fn Hierarchy.pass_up(self, link: Link) -> List<Link> {
+// Returns the edges of a kind's declaration and its parents' orders that left it no choice about an
+// edge of its own order. If it had a choice, that's just the edge itself.
+fn Hierarchy.pass_up(self, edge: KindEdge) -> List<KindEdge> {
   spec kinds = @kinds.values()
 
-  proved require is_kept(kinds, link)
-  claim is_path(result, link.first, link.second)
-  claim every step in result { is_passed_up(kinds, link.source, step) }
+  proved require is_kept(kinds, edge)
+  claim is_path(result, edge.first, edge.second)
+  claim every step in result { is_passed_up(kinds, edge.kind, step) }
 
-  sources = @stated_order(link.source)
-  lists = [sources] + sources[1..].map(parent => copy @kinds.value_at(parent).order)
-  steps = shortest_path(lists, link.first, link.second) else {
-    proof no_path_means_chosen(kinds, lists, link)
-    return [link]
+  line = @stated_order(edge.kind)
+  lists = [line] + line[1..].map(parent => copy @kinds.value_at(parent).order)
+  steps = shortest_path(lists, edge.first, edge.second) else {
+    proof no_path_means_chosen(kinds, lists, edge)
+    return [edge]
   }
 
-  passed = steps.map(step => Link { ..step, source: sources[step.source] })
-  prove every i, step in passed { is_passed_up(kinds, link.source, step) } by {
-    if steps[i].source == 0 { stated_order_is_kept(kinds, step) }
+  passed = steps.map(step => KindEdge.of(line[step.list], step))
+  prove every i, step in passed { is_passed_up(kinds, edge.kind, step) } by {
+    if steps[i].list == 0 { stated_order_is_kept(kinds, step) }
   }
 
   passed
@@ -204,42 +223,42 @@ fn Hierarchy.stated_order(self, id: Id) -> List<Id> {
   [id] + @kinds.value_at(id).parents
 }
 
-// Returns as few links as lead from `start` to `goal`. A link can go from any item of a list to any
-// later one, and its source is that list's position.
-fn shortest_path(lists: [List<Id>], start: Id, goal: Id) -> List<Link>? {
+// Returns as few edges as lead from `start` to `goal`. An edge can go from any item of a list to
+// any later one.
+fn shortest_path(lists: [List<Id>], start: Id, goal: Id) -> List<ListEdge>? {
   proved require start != goal
   claim if result is some(path) {
-    is_path(path, start, goal) and every link in path { link.is_in(lists) }
+    is_path(path, start, goal) and every edge in path { edge.is_in(lists) }
   }
 
   claim if result is none { is_cut_off(lists, start, goal) }
 
   // An order may be handed down a long line of descent, and a search at each step would be slow.
-  for source, list in lists {
+  for i, list in lists {
     if list.find(start) is some(at) and list[at + 1..].has(goal) {
-      return [Link { source, first: start, second: goal }]
+      return [ListEdge { list: i, first: start, second: goal }]
     }
   }
 
   onward = steps_toward(lists, goal)
   proof unreached_is_cut_off(lists, onward, start, goal)
-  var path = List<Link>(), at = start
+  var path = List<ListEdge>(), at = start
   while at != goal {
     invariant if path.size == 0 { at == start } else { is_path(path, start, at) }
     invariant at == start or at == goal or onward.has(at)
     decreases when_reached(onward, goal, at)
 
-    link = try onward.get(at)
-    path.push(link)
-    at = link.second
+    edge = try onward.get(at)
+    path.push(edge)
+    at = edge.second
   }
 
   path
 }
 
-// Returns the link to take from each kind that leads to the goal. The search goes backward from the
+// Returns the edge to take from each kind that leads to the goal. The search goes backward from the
 // goal, so that a path can be read off forward.
-fn steps_toward(lists: [List<Id>], goal: Id) -> Map<Id, Link> {
+fn steps_toward(lists: [List<Id>], goal: Id) -> Map<Id, ListEdge> {
   claim are_steps_toward(result, lists, goal)
   claim every list in lists, at, id in list {
     if is_reached(result, goal, id) { are_reached(result, list, at) }
@@ -250,14 +269,14 @@ fn steps_toward(lists: [List<Id>], goal: Id) -> Map<Id, Link> {
 
   // How many of each list's first items have been reached, so that none is looked at twice.
   var searched = List.filled(lists.size, 0)
-  var onward = Map<Id, Link>(), queue = Deque<Id>()
+  var onward = Map<Id, ListEdge>(), queue = Deque<Id>()
   queue.push_back(goal)
   while queue.pop_front() is some(id) {
     invariant are_steps_toward(onward, lists, goal) and are_searched(onward, lists, searched)
     invariant every waiting in queue { is_reached(onward, goal, waiting) }
     invariant every place in places {
       if is_reached(onward, goal, place.id) {
-        place.at <= searched[place.source] or queue.items().has(place.id)
+        place.at <= searched[place.list] or queue.items().has(place.id)
       }
     }
 
@@ -275,48 +294,48 @@ fn steps_toward(lists: [List<Id>], goal: Id) -> Map<Id, Link> {
       invariant is_reached(onward, goal, id)
       invariant every waiting in queue { is_reached(onward, goal, waiting) }
       invariant queue.size + count_unreached(onward, places) <= work_left
-      invariant every seen in its_places[..done] { seen.at <= searched[seen.source] }
+      invariant every seen in its_places[..done] { seen.at <= searched[seen.list] }
       invariant every other in places {
         if other.id != id and is_reached(onward, goal, other.id) {
-          other.at <= searched[other.source] or queue.items().has(other.id)
+          other.at <= searched[other.list] or queue.items().has(other.id)
         }
       }
 
-      if place.at <= searched[place.source] { continue }
-      for at in searched[place.source]..place.at {
+      if place.at <= searched[place.list] { continue }
+      for at in searched[place.list]..place.at {
         invariant are_steps_toward(onward, lists, goal) and are_searched(onward, lists, searched)
-        invariant is_reached(onward, goal, id) and are_reached(onward, lists[place.source], at)
+        invariant is_reached(onward, goal, id) and are_reached(onward, lists[place.list], at)
         invariant every waiting in queue { is_reached(onward, goal, waiting) }
         invariant queue.size + count_unreached(onward, places) <= work_left
         invariant every other in places {
           if other.id != id and is_reached(onward, goal, other.id) {
-            other.at <= searched[other.source] or queue.items().has(other.id)
+            other.at <= searched[other.list] or queue.items().has(other.id)
           }
         }
 
-        first = lists[place.source][at]
+        first = lists[place.list][at]
         if onward.has(first) { continue }
-        onward[first] = Link { source: place.source, first, second: id }
+        onward[first] = ListEdge { list: place.list, first, second: id }
         queue.push_back(first)
       }
 
-      searched[place.source] = place.at
+      searched[place.list] = place.at
     }
   }
 
   onward
 }
 
-// Says that the list numbered `source` has `id` at the position `at`.
-type Place { source: Int, at: Int, id: Id }
+// Says that the list numbered `list` has `id` at the position `at`.
+type Place { list: Int, at: Int, id: Id }
 
 fn places_in(lists: [List<Id>]) -> List<Place> {
   claim every place in result { is_place(lists, place) }
-  claim every source, list in lists, at, id in list { result.has(Place { source, at, id }) }
+  claim every i, list in lists, at, id in list { result.has(Place { list: i, at, id }) }
 
   var places = List<Place>()
-  for source, list in lists {
-    places.append(List.filled_by(list.size, at => Place { source, at, id: list[at] }))
+  for i, list in lists {
+    places.append(List.filled_by(list.size, at => Place { list: i, at, id: list[at] }))
   }
 
   places

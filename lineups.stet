@@ -5,8 +5,8 @@ must not panic
 
 part proofs/wishing
 
-import ./rings { Edge, Link, is_simple_ring }
-import ./sorting { has_each_once, is_linked }
+import ./rings { Edge, is_simple_ring }
+import ./sorting { SortEdge, has_each_once, has_edge }
 
 // Says that the handler named `by` wishes `first` to be ahead of `second`, and is one of the two.
 pub data Wish { by: Text, first: Text, second: Text }
@@ -151,10 +151,10 @@ fn arrange(tags: [Tag?]) -> List<Int> fails Ring {
   claim if succeeds { is_best_order(result, tags) }
   claim if fails ring { is_ring_among(ring.wishes, tags) and not can_be_met(tags) }
 
-  match sorting.sort(tags.size, links_between(tags)) {
+  match sorting.sort(tags.size, edges_between(tags)) {
     :sorted(order) => order
     :stuck(ring) => {
-      wishes = ring.map(link => wish_behind(tags, link))
+      wishes = ring.map(edge => wish_behind(tags, edge))
       proof naming_keeps_ring(ring, wishes, tags)
       prove every order: List<Int> { not meets_wishes(order, tags) } by {
         ring_has_no_order(wishes, tags, order)
@@ -165,40 +165,40 @@ fn arrange(tags: [Tag?]) -> List<Int> fails Ring {
   }
 }
 
-// Returns a link for each wish about a handler that's there. Its source is the one that wishes.
-fn links_between(tags: [Tag?]) -> List<Link> {
+// Returns an edge for each wish about a handler that's there.
+fn edges_between(tags: [Tag?]) -> List<SortEdge> {
   proved require has_unique_names(tags)
-  claim every link in result { is_wished(tags, link) }
-  claim has_links_of(result, tags, tags.size)
+  claim every edge in result { is_wished(tags, edge) }
+  claim has_edges_of(result, tags, tags.size)
 
   numbers = numbers_by_name(tags)
-  var links = List<Link>()
-  for source, entry in tags {
-    invariant has_links_of(links, tags, source)
+  var edges = List<SortEdge>()
+  for by, entry in tags {
+    invariant has_edges_of(edges, tags, by)
 
     tag = entry else continue
-    spec before = links
+    spec before = edges
     for done, name in tag.ahead_of {
-      invariant before.is_prefix_of(links) and every link in links { is_wished(tags, link) }
+      invariant before.is_prefix_of(edges) and every edge in edges { is_wished(tags, edge) }
       invariant every i in 0..done {
-        if numbers.get(tag.ahead_of[i]) is some(second) { is_linked(links, source, second) }
+        if numbers.get(tag.ahead_of[i]) is some(second) { has_edge(edges, by, second) }
       }
 
-      if numbers.get(name) is some(second) { links.push(Link { source, first: source, second }) }
+      if numbers.get(name) is some(second) { edges.push(SortEdge { by, first: by, second }) }
     }
 
-    spec between = links
+    spec between = edges
     for done, name in tag.behind {
-      invariant between.is_prefix_of(links) and every link in links { is_wished(tags, link) }
+      invariant between.is_prefix_of(edges) and every edge in edges { is_wished(tags, edge) }
       invariant every i in 0..done {
-        if numbers.get(tag.behind[i]) is some(first) { is_linked(links, first, source) }
+        if numbers.get(tag.behind[i]) is some(first) { has_edge(edges, first, by) }
       }
 
-      if numbers.get(name) is some(first) { links.push(Link { source, first, second: source }) }
+      if numbers.get(name) is some(first) { edges.push(SortEdge { by, first, second: by }) }
     }
   }
 
-  links
+  edges
 }
 
 fn numbers_by_name(tags: [Tag?]) -> Map<Str, Int> {
@@ -214,22 +214,22 @@ fn numbers_by_name(tags: [Tag?]) -> Map<Str, Int> {
   numbers
 }
 
-fn wish_behind(tags: [Tag?], link: Link) -> Wish {
-  proved require is_wished(tags, link)
-  claim stands_for(tags, result, link)
+fn wish_behind(tags: [Tag?], edge: SortEdge) -> Wish {
+  proved require is_wished(tags, edge)
+  claim stands_for(tags, result, edge)
 
   Wish {
-    by: linked_name(tags, link.source),
-    first: linked_name(tags, link.first),
-    second: linked_name(tags, link.second),
+    by: name_at(tags, edge.by),
+    first: name_at(tags, edge.first),
+    second: name_at(tags, edge.second),
   }
 }
 
-fn linked_name(tags: [Tag?], number: Int) -> Text {
+fn name_at(tags: [Tag?], number: Int) -> Text {
   proved require tag_at(tags, number) is not none
   claim is_named(tags, number, result)
 
-  tag = tags[number] else panic("only named handlers are linked")
+  tag = tags[number] else panic("only named handlers have edges")
   tag.name
 }
 

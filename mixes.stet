@@ -167,32 +167,32 @@ fn Hierarchy.rank(self, ids: [Id]) -> List<Id> {
   ranked
 }
 
-// The sources of the ring's links are positions in `ids`.
-fn Hierarchy.explain_mix(self, ids: [Id], ring: [Link]) -> List<Demand> {
+// The ring is in the orders of the kinds in `ids`.
+fn Hierarchy.explain_mix(self, ids: [Id], ring: [ListEdge]) -> List<Demand> {
   spec names = @kinds.keys()
 
   proved require are_ids(names, ids) and is_ring(ring)
-  proved require every link in ring {
-    0 <= link.source < ids.size
-      and is_before(@kinds.values()[ids[link.source]].order, link.first, link.second)
+  proved require every edge in ring {
+    0 <= edge.list < ids.size
+      and is_before(@kinds.values()[ids[edge.list]].order, edge.first, edge.second)
   }
 
   claim @has_conflict_in_mix(named(names, ids), result)
 
   var demands = List<Demand>()
-  for done, link in ring {
+  for done, edge in ring {
     invariant if done == 0 {
       demands.size == 0
     } else {
       is_path(demands, name_of(names, ring[0].first), name_of(names, ring[done - 1].second))
     }
 
-    // Each demand comes from the order that its link was in.
+    // Each demand comes from the order that its edge was in.
     invariant every demand in demands {
       any kind in named(names, ids) { @inherits_demand(kind, demand) }
     }
 
-    demands.append(@demands_in_order(ids[link.source], link))
+    demands.append(@demands_in_order(ids[edge.list], edge))
   }
 
   demands
@@ -218,17 +218,17 @@ pub spec fn Hierarchy.orders_of(self, mix: [Text]) -> [List<Text>] {
   mix.map(kind => @order_of(kind))
 }
 
-// No other list has any of the items of the list numbered `source`.
-pub spec fn is_unshared<T: Exact + Equal>(lists: [List<T>], source: Int) -> Bool {
-  0 <= source < lists.size
-    and every item in lists[source], i, other in lists { i == source or not other.has(item) }
+// No other list has any of the items of the list numbered `number`.
+pub spec fn is_unshared<T: Exact + Equal>(lists: [List<T>], number: Int) -> Bool {
+  0 <= number < lists.size
+    and every item in lists[number], i, other in lists { i == number or not other.has(item) }
 }
 
 // The order has all of that list before any item that only later lists have.
-pub spec fn goes_in_turn<T: Exact + Equal>(order: [T], lists: [List<T>], source: Int) -> Bool {
-  0 <= source < lists.size and every at, item in order {
-    (any i in 0..=source { lists[i].has(item) })
-      or every own in lists[source] { order[..at].has(own) }
+pub spec fn goes_in_turn<T: Exact + Equal>(order: [T], lists: [List<T>], number: Int) -> Bool {
+  0 <= number < lists.size and every at, item in order {
+    (any i in 0..=number { lists[i].has(item) })
+      or every own in lists[number] { order[..at].has(own) }
   }
 }
 

@@ -11,19 +11,6 @@ pub trait Edge {
   spec second(self) -> Self.End
 }
 
-// Says that the list or declaration numbered `source` puts `first` somewhere before `second`.
-pub data Link { source: Int, first: Int, second: Int }
-
-pub Link is Edge {
-  End = Int
-  spec fn first(self) -> Int { @first }
-  spec fn second(self) -> Int { @second }
-}
-
-pub spec fn Link.is_in(self, lists: [List<Int>]) -> Bool {
-  0 <= @source < lists.size and is_before(lists[@source], @first, @second)
-}
-
 // Each one's second is the next one's first.
 pub spec fn are_joined<E: Edge>(edges: [E]) -> Bool {
   every i in 1..edges.size { edges[i - 1].second() == edges[i].first() }
@@ -45,4 +32,17 @@ pub spec fn is_ring<E: Edge>(edges: [E]) -> Bool {
 // It's a ring that passes through nothing twice, so none of its edges could be left out.
 pub spec fn is_simple_ring<E: Edge>(edges: [E]) -> Bool {
   is_ring(edges) and every i in 0..edges.size, j in 0..i { edges[i].first() != edges[j].first() }
+}
+
+// Says that, of several lists, the one numbered `list` puts `first` somewhere before `second`.
+pub data ListEdge { list: Int, first: Int, second: Int }
+
+pub ListEdge is Edge {
+  End = Int
+  spec fn first(self) -> Int { @first }
+  spec fn second(self) -> Int { @second }
+}
+
+pub spec fn ListEdge.is_in(self, lists: [List<Int>]) -> Bool {
+  0 <= @list < lists.size and is_before(lists[@list], @first, @second)
 }

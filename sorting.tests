@@ -1,7 +1,7 @@
 import ./tests/model
 
 fn sort_pairs(size: Size, pairs: [(Int, Int)]) -> Outcome {
-  sort(size, pairs.map(((first, second)) => Link { source: first, first, second }))
+  sort(size, pairs.map(((first, second)) => SortEdge { by: first, first, second }))
 }
 
 expect sort_pairs(0, []) == :sorted([])
@@ -12,9 +12,9 @@ test "those that a low number waits for are hurried along" {
   expect sort_pairs(4, [(2, 0), (3, 0), (1, 3), (1, 3)]) == :sorted([1, 2, 3, 0])
 }
 
-test "a link that only leads to the ring is left out of it" {
+test "an edge that only leads to the ring is left out of it" {
   :stuck(ring) = sort_pairs(4, [(3, 1), (1, 0), (1, 2), (2, 1)]) else panic("they were sorted")
-  expect ring.map(link => (link.first, link.second)) == [(1, 2), (2, 1)]
+  expect ring.map(edge => (edge.first, edge.second)) == [(1, 2), (2, 1)]
 }
 
 type Item = Int where 0 <= it < 6
@@ -28,10 +28,10 @@ test "it finds the best of all orders, or else a ring" (drawn: List<(Item, Item)
       :sorted(order) => expect model.best_order(6, pairs) == order
       :stuck(ring) => {
         expect model.best_order(6, pairs) is none and not ring.is_empty()
-        expect Set.of(ring.map(link => link.first)).size == ring.size
-        for i, link in ring {
-          expect pairs.has((link.first, link.second))
-          expect link.second == ring[(i + 1) % ring.size].first
+        expect Set.of(ring.map(edge => edge.first)).size == ring.size
+        for i, edge in ring {
+          expect pairs.has((edge.first, edge.second))
+          expect edge.second == ring[(i + 1) % ring.size].first
         }
 
         pairs.pop()

@@ -32,20 +32,20 @@ spec fn is_first_free_head(queues: [Queue], item: Int) -> Bool {
   }
 }
 
-spec fn is_unfinished(queues: [Queue], source: Int) -> Bool {
-  0 <= source < queues.size and queues[source].head() is not none
+spec fn is_unfinished(queues: [Queue], at: Int) -> Bool {
+  0 <= at < queues.size and queues[at].head() is not none
 }
 
-// The link's `first` heads its queue, and its `second` is in that queue's tail.
-spec fn is_waiting(queues: [Queue], link: Link) -> Bool {
-  0 <= link.source < queues.size
-    and queues[link.source].head() == link.first
-    and queues[link.source].holds_back(link.second)
+// The edge's `first` heads its queue, and its `second` is in that queue's tail.
+spec fn is_waiting(queues: [Queue], edge: ListEdge) -> Bool {
+  0 <= edge.list < queues.size
+    and queues[edge.list].head() == edge.first
+    and queues[edge.list].holds_back(edge.second)
 }
 
 spec fn are_holders(holder_of: Map<Int, Int>, queues: [Queue]) -> Bool {
-  every item, source in holder_of {
-    0 <= source < queues.size and queues[source].holds_back(item)
+  every item, holder in holder_of {
+    0 <= holder < queues.size and queues[holder].holds_back(item)
   }
 }
 

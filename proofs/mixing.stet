@@ -208,16 +208,16 @@ proof fn one_list_merges_to_itself<T: Exact + Equal>(lists: [List<T>]) {
 }
 
 // Nothing can hold back a list that shares no item, so no later list gets ahead of it.
-proof fn unshared_list_goes_in_turn<T: Exact + Equal>(order: [T], lists: [List<T>], source: Int) {
-  require is_c3_merge(order, lists), is_unshared(lists, source)
-  claim goes_in_turn(order, lists, source)
+proof fn unshared_list_goes_in_turn<T: Exact + Equal>(order: [T], lists: [List<T>], number: Int) {
+  require is_c3_merge(order, lists), is_unshared(lists, number)
+  claim goes_in_turn(order, lists, number)
 
   prove every at, item in order {
-    (any i in 0..=source { lists[i].has(item) })
-      or every own in lists[source] { order[..at].has(own) }
+    (any i in 0..=number { lists[i].has(item) })
+      or every own in lists[number] { order[..at].has(own) }
   } by {
-    if not any i in 0..=source { lists[i].has(item) } {
-      unshared_items_are_placed(lists, source, order[..at], item, lists[source].size)
+    if not any i in 0..=number { lists[i].has(item) } {
+      unshared_items_are_placed(lists, number, order[..at], item, lists[number].size)
     }
   }
 }
@@ -225,18 +225,18 @@ proof fn unshared_list_goes_in_turn<T: Exact + Equal>(order: [T], lists: [List<T
 // The first of the list's items that wasn't placed could have come next, and ahead of `item`.
 proof fn unshared_items_are_placed<T: Exact + Equal>(
   lists: [List<T>],
-  source: Int,
+  number: Int,
   placed: [T],
   item: T,
   count: Int,
 ) {
-  require is_unshared(lists, source), has_no_repeats(lists[source])
-  require is_first_choice(lists, placed, item), not any i in 0..=source { lists[i].has(item) }
-  require 0 <= count <= lists[source].size
-  claim every i in 0..count { placed.has(lists[source][i]) }
+  require is_unshared(lists, number), has_no_repeats(lists[number])
+  require is_first_choice(lists, placed, item), not any i in 0..=number { lists[i].has(item) }
+  require 0 <= count <= lists[number].size
+  claim every i in 0..count { placed.has(lists[number][i]) }
 
   if count > 0 {
-    unshared_items_are_placed(lists, source, placed, item, count - 1)
+    unshared_items_are_placed(lists, number, placed, item, count - 1)
   }
 }
 

@@ -9,26 +9,26 @@ spec fn is_index(numbers: Map<Str, Int>, tags: [Tag?], count: Int) -> Bool {
   }
 }
 
-spec fn is_wished(tags: [Tag?], link: Link) -> Bool {
-  tag_at(tags, link.first) is some(a)
-    and tag_at(tags, link.second) is some(b)
-    and ((link.source == link.first and a.ahead_of.has(b.name))
-      or (link.source == link.second and b.behind.has(a.name)))
+spec fn is_wished(tags: [Tag?], edge: SortEdge) -> Bool {
+  tag_at(tags, edge.first) is some(a)
+    and tag_at(tags, edge.second) is some(b)
+    and ((edge.by == edge.first and a.ahead_of.has(b.name))
+      or (edge.by == edge.second and b.behind.has(a.name)))
 }
 
-// There's a link for each wish that the first `count` handlers make about one that's there.
-spec fn has_links_of(links: [Link], tags: [Tag?], count: Int) -> Bool {
-  every source in 0..count, other in 0..tags.size {
-    if tag_at(tags, source) is some(a) and tag_at(tags, other) is some(b) {
-      (if a.ahead_of.has(b.name) { is_linked(links, source, other) })
-        and (if a.behind.has(b.name) { is_linked(links, other, source) })
+// There's an edge for each wish that the first `count` handlers make about one that's there.
+spec fn has_edges_of(edges: [SortEdge], tags: [Tag?], count: Int) -> Bool {
+  every by in 0..count, other in 0..tags.size {
+    if tag_at(tags, by) is some(a) and tag_at(tags, other) is some(b) {
+      (if a.ahead_of.has(b.name) { has_edge(edges, by, other) })
+        and (if a.behind.has(b.name) { has_edge(edges, other, by) })
     }
   }
 }
 
-spec fn stands_for(tags: [Tag?], wish: Wish, link: Link) -> Bool {
-  is_named(tags, link.first, wish.first)
-    and is_named(tags, link.second, wish.second)
+spec fn stands_for(tags: [Tag?], wish: Wish, edge: SortEdge) -> Bool {
+  is_named(tags, edge.first, wish.first)
+    and is_named(tags, edge.second, wish.second)
     and is_made(tags, wish)
 }
 
@@ -36,7 +36,7 @@ spec fn place_of(order: [Int], tags: [Tag?], name: Str) -> Int {
   order.find_where(number => is_named(tags, number, name)) else -1
 }
 
-proof fn naming_keeps_ring(ring: [Link], wishes: [Wish], tags: [Tag?]) {
+proof fn naming_keeps_ring(ring: [SortEdge], wishes: [Wish], tags: [Tag?]) {
   require has_unique_names(tags), is_simple_ring(ring)
   require wishes.size == ring.size, every i, wish in wishes { stands_for(tags, wish, ring[i]) }
   claim is_ring_among(wishes, tags)

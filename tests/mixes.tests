@@ -98,7 +98,8 @@ test "a mix's clash has the demands that a declaration's has, in the same order"
     ),
     (
       ["Pull", "Citation", "Bookmark"],
-      "Bookmark(Link, Quote) lists Link before Quote; Citation(Quote, Link) lists Quote before Link",
+      "Bookmark(Link, Quote) lists Link before Quote; "
+        + "Citation(Quote, Link) lists Quote before Link",
     ),
   )
 
