@@ -4,7 +4,7 @@ must not panic
 
 part proofs/merging
 
-import ./rings { ListEdge, is_ring }
+import ./rings { ListEdge, is_ring, walk_round }
 import ./sequences { has_no_repeats, keeps, never_reverses }
 
 // The edges of a merge that's stuck form a ring.
@@ -77,7 +77,7 @@ pub fn merge(lists: [List<Int>]) -> Outcome {
     no_order_when_stuck(queues, unfinished, order)
   }
 
-  :stuck(find_ring(queues, unfinished))
+  :stuck(ring_of_heads(queues, unfinished))
 }
 
 // Counts how often each item is in a tail, so that testing a head doesn't take a search.
@@ -134,34 +134,23 @@ fn remove_head(edit queues: [Queue], edit in_tails: Map<Int, Int>, item: Int) {
 }
 
 // Once the merge is stuck, every head is in the tail of some queue, and so waits for that queue's
-// head. Going from each queue to the one that it waits for has to come round to one again.
-fn find_ring(queues: [Queue], start: Int) -> List<ListEdge> {
+// head. The walk goes from queue to queue, since two with the same head are different places on it.
+fn ring_of_heads(queues: [Queue], start: Int) -> List<ListEdge> {
   proved require is_stuck(queues) and is_unfinished(queues, start)
   claim is_ring(result) and every edge in result { is_waiting(queues, edge) }
 
   holder_of = find_holders(queues)
-  var visited = Set<Int>(), edges = List<ListEdge>(), waiting = start
-  loop {
-    invariant is_unfinished(queues, waiting) and edges.size == visited.size
-    invariant every i, edge in edges {
-      is_waiting(queues, edge)
-        and is_unfinished(queues, visited.key_at(i))
-        and queues[visited.key_at(i)].head() == edge.second
-    }
+  waits_for = queues.map(queue => queue.head().map(head => holder_of[head]))
 
-    invariant every i in 1..edges.size { edges[i].second == edges[i - 1].first }
-    invariant if edges.last() is some(last) { queues[waiting].head() == last.first }
-    decreases queues.size - visited.size
-
-    // No queue is visited twice.
-    proof pigeonhole_in_range(visited.keys(), queue => queue, 0, queues.size)
-    if visited.position(waiting) is some(ring_start) { return edges[ring_start..].reversed() }
-    visited.add(waiting)
+  // A queue's head has to come after the one that it waits for, so the ring runs the other way.
+  edges = walk_round(waits_for, start).map(waiting => {
     second = queues[waiting].head() else panic("a queue that waits has a head")
-    waiting = holder_of[second]
-    first = queues[waiting].head() else panic("a queue with a tail has a head")
-    edges.push(ListEdge { list: waiting, first, second })
-  }
+    list = holder_of[second]
+    first = queues[list].head() else panic("a queue with a tail has a head")
+    ListEdge { list, first, second }
+  })
+
+  edges.reversed()
 }
 
 // Returns the first queue that has each item in its tail.

@@ -4,7 +4,7 @@ must not panic
 
 part proofs/placing
 
-import ./rings { Edge, is_simple_ring }
+import ./rings { Edge, is_simple_ring, walk_round }
 import ./sequences { has_no_repeats }
 
 // Says that the number `by` asks for `first` to be ahead of `second`. The sort ignores `by`.
@@ -102,7 +102,7 @@ pub fn sort(size: Size, edges: [SortEdge]) -> Outcome {
     return :sorted(placed.reversed())
   }
 
-  :stuck(find_ring(edges, waits, highest_left))
+  :stuck(ring_of_waits(edges, waits, highest_left))
 }
 
 fn is_higher(a: Int, b: Int) -> Bool { a > b }
@@ -169,8 +169,8 @@ fn release(leaders: [Int], edit waits: [Int], edit ready: Heap<Int>) {
   }
 }
 
-// Each number that's left waits for another that's left, so following them has to come round.
-fn find_ring(edges: [SortEdge], waits: [Int], start: Int) -> List<SortEdge> {
+// Each number that's left waits for another that's left, by way of its first such edge.
+fn ring_of_waits(edges: [SortEdge], waits: [Int], start: Int) -> List<SortEdge> {
   proved require are_below(edges, waits.size) and 0 <= start < waits.size and waits[start] > 0
   proved require every item, count in waits {
     if count > 0 {
@@ -180,33 +180,21 @@ fn find_ring(edges: [SortEdge], waits: [Int], start: Int) -> List<SortEdge> {
 
   claim is_simple_ring(result) and every edge in result { edges.has(edge) }
 
-  var edge_from = Map<Int, SortEdge>()
+  var edge_from = List<SortEdge?>.filled(waits.size, none)
   for done, edge in reverse edges {
-    invariant every first, found in edge_from {
-      found.first == first and edges.has(found) and waits[found.second] > 0
+    invariant edge_from.size == waits.size and every first, entry in edge_from {
+      if entry is some(found) {
+        found.first == first and edges.has(found) and waits[found.second] > 0
+      }
     }
 
     invariant every at in done..edges.size {
-      if waits[edges[at].second] > 0 { edge_from.has(edges[at].first) }
+      if waits[edges[at].second] > 0 { edge_from[edges[at].first] is not none }
     }
 
     if waits[edge.second] > 0 { edge_from[edge.first] = edge }
   }
 
-  var visited = Set<Int>(), path = List<SortEdge>(), item = start
-  loop {
-    invariant 0 <= item < waits.size and waits[item] > 0 and path.size == visited.size
-    invariant every i, edge in path { edges.has(edge) and edge.first == visited.key_at(i) }
-    invariant every i in 1..path.size { path[i - 1].second == path[i].first }
-    invariant if path.last() is some(last) { last.second == item }
-    decreases waits.size - visited.size
-
-    // No number is visited twice.
-    proof pigeonhole_in_range(visited.keys(), number => number, 0, waits.size)
-    if visited.position(item) is some(ring_start) { return path[ring_start..] }
-    visited.add(item)
-    edge = edge_from[item]
-    path.push(edge)
-    item = edge.second
-  }
+  round = walk_round(edge_from.map(edge => edge?.second), start)
+  round.map(item => edge_from[item] else panic("a number that waits has an edge"))
 }
