@@ -44,9 +44,7 @@ pub fn Demand.reason(self) -> Reason {
 }
 
 Clash is Shown {
-  fn text(self) -> Text {
-    "can't declare {@refused}: {@demands.map(demand => "{demand}").join("; ")}"
-  }
+  fn text(self) -> Text { "can't declare {@refused}: {ring_text(@demands)}" }
 }
 
 Demand is Shown {
@@ -71,15 +69,26 @@ fn cycle_of(cycle: [Declaration]) -> Clash {
   Clash { refused: cycle[0], demands }
 }
 
-// The ring is in the lists of `lists_to_merge(parents)`.
-fn Hierarchy.explain(self, refused: Declaration, parents: [Id], ring: [ListEdge]) -> Clash {
-  proved require not @has(refused.kind) and are_ids(@kinds.keys(), parents)
-  proved require refused.parents == named(@kinds.keys(), parents)
-  proved require is_ring(ring)
-    and every edge in ring { edge.is_in(id_lists(@kinds.values(), parents)) }
-  claim result.refused == refused and @has_conflict(result)
-
+// Returns the demands behind the ring of a merge that's stuck. What was merged is the order of each
+// kind in `ids`. If those are the parents of a refused declaration, its list of them came last.
+fn Hierarchy.explain(
+  self,
+  ring: [ListEdge],
+  ids: [Id],
+  refused: Declaration? = none,
+) -> List<Demand> {
   spec names = @kinds.keys()
+
+  proved require are_ids(names, ids) and is_ring(ring)
+  proved require every edge in ring { edge.is_in(id_lists(@kinds.values(), ids)) }
+  proved require if refused is some(declaration) {
+    not @has(declaration.kind) and declaration.parents == named(names, ids)
+  } else {
+    every edge in ring { edge.list < ids.size }
+  }
+
+  claim is_ring(result) and every demand in result { @is_to_blame(demand, ids, refused) }
+
   var demands = List<Demand>()
   for done, edge in ring {
     invariant if done == 0 {
@@ -88,26 +97,16 @@ fn Hierarchy.explain(self, refused: Declaration, parents: [Id], ring: [ListEdge]
       is_path(demands, name_of(names, ring[0].first), name_of(names, ring[done - 1].second))
     }
 
-    demands.append(@demands_behind(refused, parents, edge))
+    invariant every demand in demands { @is_to_blame(demand, ids, refused) }
+
+    if refused is some(declaration) and edge.list == ids.size {
+      demands.push(@demand(declaration, edge.first, edge.second))
+    } else {
+      demands.append(@demands_in_order(ids[edge.list], edge))
+    }
   }
 
-  Clash { refused, demands }
-}
-
-fn Hierarchy.demands_behind(
-  self,
-  refused: Declaration,
-  parents: [Id],
-  edge: ListEdge,
-) -> List<Demand> {
-  proved require not @has(refused.kind) and are_ids(@kinds.keys(), parents)
-  proved require refused.parents == named(@kinds.keys(), parents)
-  proved require edge.is_in(id_lists(@kinds.values(), parents))
-  claim is_path(result, name_of(@kinds.keys(), edge.first), name_of(@kinds.keys(), edge.second))
-  claim every demand in result { @is_bound_by(refused, demand) }
-
-  if edge.list == parents.size { return [@demand(refused, edge.first, edge.second)] }
-  @demands_in_order(parents[edge.list], edge)
+  demands
 }
 
 // Returns the demands that put the edge's two kinds that way round in a kind's order.

@@ -34,10 +34,8 @@ HandlerRefusal is Shown {
       :unknown_kind(kind, name) => "can't add the handler {name}: {UnknownKind { kind }}"
       :name_taken(kind, role, name) =>
         "can't add the {role.name} handler {name} to {kind}: that name is taken"
-      :wishes_clash(kind, role, name, ring) => {
-        wishes = ring.map(wish => "{wish}").join("; ")
-        "can't add the {role.name} handler {name} to {kind}: {wishes}"
-      }
+      :wishes_clash(kind, role, name, ring) =>
+        "can't add the {role.name} handler {name} to {kind}: {ring_text(ring)}"
     }
   }
 }

@@ -22,7 +22,7 @@ part proofs/registering
 
 import ./c3 { could_come_next, is_c3_merge, is_first_choice }
 import ./lineups { Lineup, Ring, can_be_met, has_name, is_best_order, is_made, is_ring_among }
-import ./rings { Edge, ListEdge, are_joined, is_path, is_ring }
+import ./rings { Edge, ListEdge, are_joined, is_path, is_ring, ring_text }
 import ./sequences { has_no_repeats, is_before, keeping_is_transitive, keeps }
 
 // A kind and its parents. A parent that's listed earlier takes precedence.
@@ -117,7 +117,8 @@ pub fn Hierarchy.declare(edit self, kind: Str, parents: [Text] = []) fails Refus
         ids_satisfy_too(self, order, parents, parent_ids)
       }
 
-      fail :clash(@explain(declaration, parent_ids, ring))
+      demands = @explain(ring, parent_ids, declaration)
+      fail :clash(Clash { refused: declaration, demands })
     }
   }
 }

@@ -10,8 +10,7 @@ MixRefusal is Shown {
   fn text(self) -> Text {
     match self {
       :unknown_kind(kind) => "{UnknownKind { kind }}"
-      :clash(mix, demands) =>
-        "can't mix {mix.join(", ")}: {demands.map(demand => "{demand}").join("; ")}"
+      :clash(mix, demands) => "can't mix {mix.join(", ")}: {ring_text(demands)}"
     }
   }
 }
@@ -79,7 +78,7 @@ pub fn Hierarchy.mixed_order(self, mix: [Text]) -> List<Text> fails MixRefusal {
         ids_keep_too(self, order, ranked, lists)
       }
 
-      demands = @explain_mix(ids, ring)
+      demands = @explain(ring, ids)
       proof conflict_is_of_the_mix(self, mix, demands)
       fail :clash(mix, demands)
     }
@@ -165,37 +164,6 @@ fn Hierarchy.rank(self, ids: [Id]) -> List<Id> {
   }
 
   ranked
-}
-
-// The ring is in the orders of the kinds in `ids`.
-fn Hierarchy.explain_mix(self, ids: [Id], ring: [ListEdge]) -> List<Demand> {
-  spec names = @kinds.keys()
-
-  proved require are_ids(names, ids) and is_ring(ring)
-  proved require every edge in ring {
-    0 <= edge.list < ids.size
-      and is_before(@kinds.values()[ids[edge.list]].order, edge.first, edge.second)
-  }
-
-  claim @has_conflict_in_mix(named(names, ids), result)
-
-  var demands = List<Demand>()
-  for done, edge in ring {
-    invariant if done == 0 {
-      demands.size == 0
-    } else {
-      is_path(demands, name_of(names, ring[0].first), name_of(names, ring[done - 1].second))
-    }
-
-    // Each demand comes from the order that its edge was in.
-    invariant every demand in demands {
-      any kind in named(names, ids) { @inherits_demand(kind, demand) }
-    }
-
-    demands.append(@demands_in_order(ids[edge.list], edge))
-  }
-
-  demands
 }
 
 // The claims above are written in terms of these definitions, which are never compiled.

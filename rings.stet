@@ -21,6 +21,9 @@ pub ListEdge is Edge {
   spec fn second(self) -> Int { @second }
 }
 
+// Writes a ring of demands or of wishes as one line.
+pub fn ring_text<E: Shown>(ring: [E]) -> Text { ring.map(edge => "{edge}").join("; ") }
+
 // Each number that's stuck waits for another, so going from one to the next has to come round.
 // Returns the numbers on that round, from the first that's reached twice. Each waits for the one
 // after it, and the last for the first.

@@ -10,6 +10,13 @@ spec fn is_cycle(cycle: [Declaration]) -> Bool {
 
 spec fn name_of(names: [Text], id: Id) -> Text { names.get(id) else "" }
 
+// The demand is really made, by the refused declaration if there's one, or else by that of one of
+// the kinds in `ids` or their ancestors.
+spec fn Hierarchy.is_to_blame(self, demand: Demand, ids: [Id], refused: Declaration?) -> Bool {
+  if refused is some(declaration) { return @is_bound_by(declaration, demand) }
+  any kind in named(@kinds.keys(), ids) { @inherits_demand(kind, demand) }
+}
+
 spec fn is_between_kinds(kinds: [Kind], edge: KindEdge) -> Bool {
   0 <= edge.kind < kinds.size and 0 <= edge.first < kinds.size and 0 <= edge.second < kinds.size
 }
