@@ -223,22 +223,6 @@ pub fn Handlers.mixed_plan(self, kinds: Hierarchy, mix: [Text]) -> Plan<Handler>
   @plan_along(kinds.mixed_order(mix))
 }
 
-// A mix of one kind gets just that kind's plan.
-pub proof fn Handlers.one_kind_same_plan(self, kinds: Hierarchy, kind: Text) {
-  require kinds.has(kind)
-  claim identical(@mixed_plan(kinds, [kind]), @plan(kinds, kind))
-}
-
-// Leaving a repeat out of a mix doesn't change its plan.
-pub proof fn Handlers.repeat_same_plan(self, kinds: Hierarchy, mix: [Text], repeat: Int) {
-  require 0 <= repeat < mix.size, mix[..repeat].has(mix[repeat])
-  claim if @mixed_plan(kinds, mix) returns plan {
-    identical(@mixed_plan(kinds, mix.without(repeat)), plan)
-  }
-
-  kinds.repeat_same_order(mix, repeat)
-}
-
 // Returns the handlers that were added to this very kind in a role, most specific first.
 pub fn Handlers.added_to(self, kind: Str, role: Role) -> List<Step<Handler>> {
   spec entries = @entries(kind, role)
@@ -270,26 +254,6 @@ pub fn Handlers.added_to(self, kind: Str, role: Role) -> List<Step<Handler>> {
     number = in_range(lineup.number_at(place), slot.handlers.size)
     Step { kind, handler: slot.handlers[number], name: lineup.name_of(number) }
   })
-}
-
-// A kind's list depends only on the handlers that are there, and not on any that were removed or
-// refused.
-pub proof fn Handlers.same_entries_same_list(
-  self,
-  other: Handlers<Handler>,
-  kind: Str,
-  role: Role,
-) {
-  require identical(@entries(kind, role), other.entries(kind, role))
-  claim identical(@added_to(kind, role), other.added_to(kind, role))
-
-  @ranking_is_best(kind, role)
-  other.ranking_is_best(kind, role)
-  lineups.only_one_best_order(
-    tags_of(@entries(kind, role)),
-    @ranking(kind, role),
-    other.ranking(kind, role),
-  )
 }
 
 fn Handlers.plan_along(self, order: [Text]) -> Plan<Handler> {

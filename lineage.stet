@@ -9,6 +9,7 @@ must terminate
 part batches
 part clashes
 part handlers
+part laws
 part mixes
 part proofs/batching
 part proofs/blaming
@@ -158,31 +159,6 @@ pub fn Hierarchy.order(self, kind: Str) -> List<Text> fails UnknownKind {
   proof names_are_in_order(self, kind)
   proof names_follow_c3(self, kind)
   @names(found.order)
-}
-
-// A kind's order depends only on declarations, and not on when or how they were made.
-pub proof fn same_declarations_same_order(smaller: Hierarchy, larger: Hierarchy, kind: Str) {
-  require larger.includes(smaller), smaller.has(kind)
-  decreases smaller.kinds.position(kind) else 0
-  claim smaller.order_of(kind) == larger.order_of(kind)
-
-  parents = smaller.parents_of(kind)
-
-  // The parents are older, so by induction their orders are the same.
-  prove every parent in parents { smaller.order_of(parent) == larger.order_of(parent) } by {
-    parent_is_older(smaller, kind, parent)
-    same_declarations_same_order(smaller, larger, parent)
-  }
-
-  // So both orders are C3's merge of the same lists, and there's only one of those.
-  prove smaller.lists_for(parents) == larger.lists_for(parents)
-  names_follow_c3(smaller, kind)
-  names_follow_c3(larger, kind)
-  c3.only_one_merge(
-    smaller.lists_for(parents),
-    smaller.order_of(kind)[1..],
-    larger.order_of(kind)[1..],
-  )
 }
 
 // Returns every declaration that was accepted, with parents before their children.

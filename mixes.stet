@@ -85,31 +85,6 @@ pub fn Hierarchy.mixed_order(self, mix: [Text]) -> List<Text> fails MixRefusal {
   }
 }
 
-// Leaving out a repeat changes neither a mix's order nor whether it's refused.
-pub proof fn Hierarchy.repeat_same_order(self, mix: [Text], repeat: Int) {
-  spec shorter = mix.without(repeat)
-
-  require 0 <= repeat < mix.size, mix[..repeat].has(mix[repeat])
-
-  claim (@mixed_order(mix) fails _) == (@mixed_order(shorter) fails _)
-  claim if @mixed_order(mix) returns order { @mixed_order(shorter) == order }
-
-  repeat_is_not_ranked(self, mix, repeat)
-  same_kinds_same_refusal(self, mix, shorter)
-  same_kinds_same_refusal(self, shorter, mix)
-  if @mixed_order(mix) returns a and @mixed_order(shorter) returns b {
-    c3.only_one_merge(@orders_of(@by_precedence(mix)), a, b)
-  }
-}
-
-// A list with no repeats, and no kind before its own descendant, stays as it is.
-pub proof fn Hierarchy.descendants_first_stay(self, mix: [Text]) {
-  require every j, later in mix, i in 0..j { mix[i] != later and not @order_of(later).has(mix[i]) }
-  claim @by_precedence(mix) == mix
-
-  if mix.size > 0 { @descendants_first_stay(mix[..mix.size - 1]) }
-}
-
 fn Hierarchy.find_kinds(self, mix: [Text]) -> List<Id> fails MixRefusal {
   claim if succeeds {
     result.size == mix.size and every i, id in result { @kinds.position(mix[i]) == id }
