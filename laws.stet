@@ -36,7 +36,7 @@ pub proof fn Hierarchy.repeat_same_order(self, mix: [Text], repeat: Int) {
   claim (@mixed_order(mix) fails _) == (@mixed_order(shorter) fails _)
   claim if @mixed_order(mix) returns order { @mixed_order(shorter) == order }
 
-  repeat_is_not_ranked(self, mix, repeat)
+  repeat_same_precedence(self, mix, repeat)
   same_kinds_same_refusal(self, mix, shorter)
   same_kinds_same_refusal(self, shorter, mix)
   if @mixed_order(mix) returns a and @mixed_order(shorter) returns b {

@@ -44,7 +44,7 @@ pub fn Hierarchy.mixed_order(self, mix: [Text]) -> List<Text> fails MixRefusal {
     }
   }
 
-  // Listing stricter forms of the first kind doesn't let an unrelated kind override it.
+  // Listing descendants of the first kind doesn't let an unrelated kind override it.
   claim if succeeds and @family_stands_apart(mix) { @has_family_first(result, mix) }
 
   claim if fails refusal { @justifies_for_mix(refusal, mix) }
@@ -56,30 +56,17 @@ pub fn Hierarchy.mixed_order(self, mix: [Text]) -> List<Text> fails MixRefusal {
     }
   }
 
-  ids = @rank(@find_kinds(mix))
-  spec ranked = @by_precedence(mix)
-
   // Unlike a list of parents, the mix itself isn't merged in. That would only matter if it listed
   // a kind and one of its ancestors, and then the kind's own order says where the ancestor goes.
-  lists = ids.map(id => copy @kinds.value_at(id).order)
-  proof c3.lists_without_repeats_can_be_counted(lists)
-  proof mix_is_named(self, ranked, ids, lists)
-  match c3.merge(lists) {
+  ids = @ids_by_precedence(@find_kinds(mix))
+  match c3.merge(@orders_at(ids)) {
     :merged(order) => {
-      proof naming_keeps_merge(@kinds.keys(), order, lists, orders)
-      proof mix_is_in_order(self, ranked, named(@kinds.keys(), order))
-      proof family_comes_first(self, mix, named(@kinds.keys(), order))
+      proof merged_mix_is_in_order(self, mix, ids, order)
       @names(order)
     }
     :stuck(ring) => {
-      prove every order: List<Text> {
-        not every kind in mix { keeps(order, @order_of(kind)) }
-      } by {
-        ids_keep_too(self, order, ranked, lists)
-      }
-
       demands = @explain(ring, ids)
-      proof conflict_is_of_the_mix(self, mix, demands)
+      proof stuck_mix_is_impossible(self, mix, ids, demands)
       fail :clash(mix, demands)
     }
   }
@@ -111,39 +98,48 @@ fn Hierarchy.find_kinds(self, mix: [Text]) -> List<Id> fails MixRefusal {
 
 // Leaves out repeats, and puts each kind just before the first of its ancestors so far, or else
 // last. An ancestor has to wait for the kind, and later kinds would otherwise go ahead meanwhile.
-fn Hierarchy.rank(self, ids: [Id]) -> List<Id> {
+fn Hierarchy.ids_by_precedence(self, ids: [Id]) -> List<Id> {
   spec names = @kinds.keys()
 
   proved require are_ids(names, ids)
   claim are_ids(names, result) and named(names, result) == @by_precedence(named(names, ids))
 
-  var seen = Set<Id>(), ranked = List<Id>()
+  var seen = Set<Id>(), taken = List<Id>()
   for done, id in ids {
-    invariant are_ids(names, ranked) and every other: Id { seen.has(other) == ranked.has(other) }
-    invariant named(names, ranked) == @by_precedence(named(names, ids)[..done])
+    invariant are_ids(names, taken) and every other: Id { seen.has(other) == taken.has(other) }
+    invariant named(names, taken) == @by_precedence(named(names, ids)[..done])
 
-    proof ranks_a_repeat(self, named(names, ids)[..=done], ranked, id)
+    proof precedence_skips_a_repeat(self, named(names, ids)[..=done], taken, id)
     if seen.has(id) { continue }
 
     // Most kinds have no ancestor in the list, and so needn't search it.
     order = @kinds.value_at(id).order
-    var at = ranked.size
+    var at = taken.size
     if order.any(ancestor => seen.has(ancestor)) {
       ancestors = Set.of(order)
-      at = ranked.find_where(other => ancestors.has(other)) else panic("one was seen")
+      at = taken.find_where(other => ancestors.has(other)) else panic("one was seen")
     }
 
-    proof ranks_one_more(self, named(names, ids)[..=done], ranked, id, at)
-    ranked.insert(at, id)
+    proof precedence_takes_one_more(self, named(names, ids)[..=done], taken, id, at)
+    taken.insert(at, id)
     seen.add(id)
   }
 
-  ranked
+  taken
+}
+
+fn Hierarchy.orders_at(self, ids: [Id]) -> List<List<Id>> {
+  proved require are_ids(@kinds.keys(), ids)
+  claim result == id_orders(self, ids) and c3.can_be_counted(result)
+
+  orders = ids.map(id => copy @kinds.value_at(id).order)
+  proof c3.lists_without_repeats_can_be_counted(orders)
+  orders
 }
 
 // The claims above are written in terms of these definitions, which are never compiled.
 
-// The list that the rules of precedence speak of.
+// The mix in order of precedence, as README.md defines it.
 pub spec fn Hierarchy.by_precedence(self, mix: [Text]) -> [Text] {
   claim has_no_repeats(result) and result.size <= mix.size
   claim every kind: Text { result.has(kind) == mix.has(kind) }
@@ -177,7 +173,9 @@ pub spec fn goes_in_turn<T: Exact + Equal>(order: [T], lists: [List<T>], number:
 
 // A mix's first family is its first kind, that one's listed descendants, and all their ancestors.
 pub spec fn Hierarchy.is_in_family(self, mix: [Text], kind: Text) -> Bool {
-  any heir in mix { @order_of(heir).has(mix[0]) and @order_of(heir).has(kind) }
+  any descendant in mix {
+    @order_of(descendant).has(mix[0]) and @order_of(descendant).has(kind)
+  }
 }
 
 // No other listed kind is related to that family, even by a shared ancestor.

@@ -149,12 +149,12 @@ proof fn parents_are_enough(kinds: [Kind], inside: Region, edge: KindEdge) {
   }
 }
 
-proof fn order_has_demands(kinds: [Kind], inside: Region, heir: Id, id: Id) {
-  require all_are_in_order(kinds), 0 <= heir < kinds.size, kinds[heir].order.has(id)
-  require no_edge_enters(inside, kinds[heir].order)
+proof fn order_has_demands(kinds: [Kind], inside: Region, descendant: Id, id: Id) {
+  require all_are_in_order(kinds), 0 <= descendant < kinds.size, kinds[descendant].order.has(id)
+  require no_edge_enters(inside, kinds[descendant].order)
   claim 0 <= id < kinds.size and no_demand_enters(inside, id, kinds[id].parents)
 
-  prove keeps(kinds[heir].order, kinds[id].order)
+  prove keeps(kinds[descendant].order, kinds[id].order)
 }
 
 proof fn naming_makes_no_chain(hierarchy: Hierarchy, edge: KindEdge) {

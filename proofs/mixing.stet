@@ -1,15 +1,78 @@
-// The lemmas that the proof of a mix's order uses.
+// The terms and lemmas that the proof of a mix's order uses.
 
 part of lineage
 
-proof fn mix_is_named(hierarchy: Hierarchy, mix: [Text], ids: [Id], lists: [List<Id>]) {
+spec fn id_orders(hierarchy: Hierarchy, ids: [Id]) -> [List<Id>] {
+  id_lists(hierarchy.kinds.values(), ids)[..ids.size]
+}
+
+spec fn are_by_precedence(hierarchy: Hierarchy, ids: [Id], mix: [Text]) -> Bool {
+  names = hierarchy.kinds.keys()
+  are_ids(names, ids) and named(names, ids) == hierarchy.by_precedence(mix)
+}
+
+proof fn merged_mix_is_in_order(hierarchy: Hierarchy, mix: [Text], ids: [Id], merged: [Id]) {
+  spec by_precedence = hierarchy.by_precedence(mix)
+  spec orders = hierarchy.orders_of(by_precedence)
+  spec order = named(hierarchy.kinds.keys(), merged)
+
+  require (every kind in mix { hierarchy.has(kind) }), are_by_precedence(hierarchy, ids, mix)
+  require is_c3_merge(merged, id_orders(hierarchy, ids))
+
+  claim are_ids(hierarchy.kinds.keys(), merged) and is_c3_merge(order, orders)
+  claim if mix.size == 1 { order == hierarchy.order_of(mix[0]) }
+  claim every kind in order {
+    hierarchy.has(kind) and keeps(order, hierarchy.order_of(kind))
+  }
+
+  claim every i, child in order, j, parent in order {
+    if hierarchy.parents_of(child).has(parent) { i < j }
+  }
+
+  claim every i in 0..orders.size {
+    if is_unshared(orders, i) { goes_in_turn(order, orders, i) }
+  }
+
+  claim if hierarchy.family_stands_apart(mix) { hierarchy.has_family_first(order, mix) }
+
+  mix_is_named(hierarchy, by_precedence, ids)
+  naming_keeps_merge(hierarchy.kinds.keys(), merged, id_orders(hierarchy, ids), orders)
+  mix_is_in_order(hierarchy, by_precedence, order)
+  family_comes_first(hierarchy, mix, order)
+}
+
+proof fn stuck_mix_is_impossible(hierarchy: Hierarchy, mix: [Text], ids: [Id], demands: [Demand]) {
+  spec by_precedence = hierarchy.by_precedence(mix)
+  spec lists = id_orders(hierarchy, ids)
+
+  require are_by_precedence(hierarchy, ids, mix)
+  require hierarchy.has_conflict_in_mix(by_precedence, demands)
+  require every order: List<Id> {
+    not every list in lists { keeps(order, list) }
+  }
+
+  claim mix.size > 1 and hierarchy.has_conflict_in_mix(mix, demands)
+  claim every order: List<Text> {
+    not every kind in mix { keeps(order, hierarchy.order_of(kind)) }
+  } by {
+    mix_is_named(hierarchy, by_precedence, ids)
+    ids_keep_too(hierarchy, order, by_precedence, lists)
+  }
+
+  prove every kind in by_precedence { mix.has(kind) }
+
+  // One kind's order would keep itself.
+  if ids.size == 1 {
+    prove keeps(hierarchy.kinds.values()[ids[0]].order, lists[0])
+  }
+}
+
+proof fn mix_is_named(hierarchy: Hierarchy, mix: [Text], ids: [Id]) {
   spec names = hierarchy.kinds.keys()
 
-  require ids.size == mix.size, lists.size == mix.size
   require are_ids(names, ids), named(names, ids) == mix
-  require every i, id in ids { lists[i] == hierarchy.kinds.values()[id].order }
 
-  claim are_named(names, lists, hierarchy.orders_of(mix))
+  claim are_named(names, id_orders(hierarchy, ids), hierarchy.orders_of(mix))
 }
 
 proof fn mix_is_in_order(hierarchy: Hierarchy, mix: [Text], order: [Text]) {
@@ -69,47 +132,43 @@ proof fn ids_keep_too(hierarchy: Hierarchy, order: [Text], mix: [Text], lists: [
   }
 }
 
-proof fn conflict_is_of_the_mix(hierarchy: Hierarchy, mix: [Text], demands: [Demand]) {
-  spec ranked = hierarchy.by_precedence(mix)
-
-  require hierarchy.has_conflict_in_mix(ranked, demands)
-
-  claim hierarchy.has_conflict_in_mix(mix, demands)
-
-  prove every kind in ranked { mix.has(kind) }
-}
-
-proof fn ranks_a_repeat(hierarchy: Hierarchy, mix: [Text], ranked: [Id], id: Id) {
+proof fn precedence_skips_a_repeat(hierarchy: Hierarchy, mix: [Text], taken: [Id], id: Id) {
   spec names = hierarchy.kinds.keys()
 
-  require are_ids(names, ranked), 0 <= id < names.size, mix.last() == names[id]
-  require named(names, ranked) == hierarchy.by_precedence(mix[..mix.size - 1])
+  require are_ids(names, taken), 0 <= id < names.size, mix.last() == names[id]
+  require named(names, taken) == hierarchy.by_precedence(mix[..mix.size - 1])
 
-  claim if ranked.has(id) { named(names, ranked) == hierarchy.by_precedence(mix) }
+  claim if taken.has(id) { named(names, taken) == hierarchy.by_precedence(mix) }
 }
 
-proof fn ranks_one_more(hierarchy: Hierarchy, mix: [Text], ranked: [Id], id: Id, at: Int) {
+proof fn precedence_takes_one_more(
+  hierarchy: Hierarchy,
+  mix: [Text],
+  taken: [Id],
+  id: Id,
+  at: Int,
+) {
   spec names = hierarchy.kinds.keys()
 
-  require are_ids(names, ranked), 0 <= id < names.size, mix.last() == names[id]
-  require named(names, ranked) == hierarchy.by_precedence(mix[..mix.size - 1])
-  require not ranked.has(id), 0 <= at <= ranked.size
-  require every i in 0..at { not hierarchy.kinds.values()[id].order.has(ranked[i]) }
-  require at == ranked.size or hierarchy.kinds.values()[id].order.has(ranked[at])
+  require are_ids(names, taken), 0 <= id < names.size, mix.last() == names[id]
+  require named(names, taken) == hierarchy.by_precedence(mix[..mix.size - 1])
+  require not taken.has(id), 0 <= at <= taken.size
+  require every i in 0..at { not hierarchy.kinds.values()[id].order.has(taken[i]) }
+  require at == taken.size or hierarchy.kinds.values()[id].order.has(taken[at])
 
-  claim named(names, ranked[..at] + [id] + ranked[at..]) == hierarchy.by_precedence(mix)
+  claim named(names, taken[..at] + [id] + taken[at..]) == hierarchy.by_precedence(mix)
 
-  taken = named(names, ranked)
-  prove not taken.has(names[id])
-  prove every i in 0..at { not hierarchy.order_of(names[id]).has(taken[i]) }
+  taken_names = named(names, taken)
+  prove not taken_names.has(names[id])
+  prove every i in 0..at { not hierarchy.order_of(names[id]).has(taken_names[i]) }
 }
 
-proof fn repeat_is_not_ranked(hierarchy: Hierarchy, mix: [Text], repeat: Int) {
+proof fn repeat_same_precedence(hierarchy: Hierarchy, mix: [Text], repeat: Int) {
   require 0 <= repeat < mix.size, mix[..repeat].has(mix[repeat])
   claim hierarchy.by_precedence(mix.without(repeat)) == hierarchy.by_precedence(mix)
 
   last = mix.size - 1
-  if repeat < last { repeat_is_not_ranked(hierarchy, mix[..last], repeat) }
+  if repeat < last { repeat_same_precedence(hierarchy, mix[..last], repeat) }
 }
 
 // One mix's order would keep each of the other's kinds' own.
@@ -126,22 +185,22 @@ proof fn same_kinds_same_refusal(hierarchy: Hierarchy, mix: [Text], other: [Text
 }
 
 // The first kind and its listed descendants go before all the other listed kinds.
-proof fn heirs_rank_first(hierarchy: Hierarchy, mix: [Text]) {
-  spec ranked = hierarchy.by_precedence(mix)
+proof fn descendants_take_precedence(hierarchy: Hierarchy, mix: [Text]) {
+  spec by_precedence = hierarchy.by_precedence(mix)
 
   require mix.size > 0, every kind in mix { hierarchy.has(kind) }
 
-  claim every j, later in ranked, i in 0..j {
-    if hierarchy.order_of(later).has(mix[0]) { hierarchy.order_of(ranked[i]).has(mix[0]) }
+  claim every j, later in by_precedence, i in 0..j {
+    if hierarchy.order_of(later).has(mix[0]) { hierarchy.order_of(by_precedence[i]).has(mix[0]) }
   }
 
   if mix.size == 1 { return }
   kind = mix[mix.size - 1]
   taken = hierarchy.by_precedence(mix[..mix.size - 1])
-  heirs_rank_first(hierarchy, mix[..mix.size - 1])
+  descendants_take_precedence(hierarchy, mix[..mix.size - 1])
   if taken.has(kind) { return }
   at = taken.find_where(other => hierarchy.order_of(kind).has(other)) else taken.size
-  prove ranked == taken[..at] + [kind] + taken[at..]
+  prove by_precedence == taken[..at] + [kind] + taken[at..]
   names_are_in_order(hierarchy, kind)
   names_are_in_order(hierarchy, mix[0])
   prove taken.has(mix[0])
@@ -155,43 +214,46 @@ proof fn heirs_rank_first(hierarchy: Hierarchy, mix: [Text]) {
 }
 
 proof fn family_comes_first(hierarchy: Hierarchy, mix: [Text], order: [Text]) {
-  spec ranked = hierarchy.by_precedence(mix)
-  spec orders = hierarchy.orders_of(ranked)
+  spec by_precedence = hierarchy.by_precedence(mix)
+  spec orders = hierarchy.orders_of(by_precedence)
 
   require (every kind in mix { hierarchy.has(kind) }), is_c3_merge(order, orders)
 
   claim if hierarchy.family_stands_apart(mix) { hierarchy.has_family_first(order, mix) }
 
   if mix.size == 0 or not hierarchy.family_stands_apart(mix) { return }
-  heirs_rank_first(hierarchy, mix)
-  heirs = ranked.find_where(kind => not hierarchy.order_of(kind).has(mix[0])) else ranked.size
-  family_is_in_first(hierarchy, mix, heirs)
+  descendants_take_precedence(hierarchy, mix)
+  descendants = by_precedence.find_where(kind => not hierarchy.order_of(kind).has(mix[0]))
+    else by_precedence.size
+  family_is_in_first(hierarchy, mix, descendants)
   prove every j, later in order, i in 0..j {
     if hierarchy.is_in_family(mix, later) { hierarchy.is_in_family(mix, order[i]) }
   } by {
-    first_lists_go_first(order, orders, heirs, i, j)
+    first_lists_go_first(order, orders, descendants, i, j)
   }
 }
 
-proof fn family_is_in_first(hierarchy: Hierarchy, mix: [Text], heirs: Int) {
-  spec ranked = hierarchy.by_precedence(mix)
-  spec orders = hierarchy.orders_of(ranked)
+proof fn family_is_in_first(hierarchy: Hierarchy, mix: [Text], descendants: Int) {
+  spec by_precedence = hierarchy.by_precedence(mix)
+  spec orders = hierarchy.orders_of(by_precedence)
 
   require mix.size > 0, hierarchy.family_stands_apart(mix)
-  require every i, kind in ranked { (i < heirs) == hierarchy.order_of(kind).has(mix[0]) }
+  require every i, kind in by_precedence {
+    (i < descendants) == hierarchy.order_of(kind).has(mix[0])
+  }
 
   claim every item: Text {
-    hierarchy.is_in_family(mix, item) == is_in_first(orders, heirs, item)
+    hierarchy.is_in_family(mix, item) == is_in_first(orders, descendants, item)
   }
 
   claim every i, list in orders, item in list {
-    if is_in_first(orders, heirs, item) { i < heirs }
+    if is_in_first(orders, descendants, item) { i < descendants }
   }
 
   prove every i, list in orders, item in list {
-    if hierarchy.is_in_family(mix, item) { i < heirs }
+    if hierarchy.is_in_family(mix, item) { i < descendants }
   } by {
-    prove mix.has(ranked[i]) and hierarchy.order_of(ranked[i]).has(item)
+    prove mix.has(by_precedence[i]) and hierarchy.order_of(by_precedence[i]).has(item)
   }
 }
 

@@ -240,8 +240,8 @@ test "mixes match a plain model, and a clash is a ring of their own demands" (se
   Drawn { kinds: drawn, accepted, .. } = random_hierarchy(edit rng, 12, more_parents_every: 3)
   for _ in 0..10 {
     mix = List.filled_by(rng.below(6), _ => copy accepted.key_at(rng.below(accepted.size)))
-    ranked = model.by_precedence(accepted, mix)
-    orders = ranked.map(kind => model.order(accepted, kind) else panic("it was accepted"))
+    by_precedence = model.by_precedence(accepted, mix)
+    orders = by_precedence.map(kind => model.order(accepted, kind) else panic("it was accepted"))
 
     // Moving kinds in the list refuses no more mixes, and no fewer.
     as_given = model.merge(mix.map(kind => drawn.order(kind)))
