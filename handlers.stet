@@ -1,4 +1,4 @@
-// Keeps the handlers of one operation, and puts those that apply to a kind in calling order.
+// Adds, removes and replaces the handlers of one operation.
 
 part of lineage
 
@@ -7,17 +7,8 @@ pub type Role = wrapper | before | main | after
 // A handler, the kind that it was added to, and its name if it has one.
 pub data Step<Handler: Owned + Copy> { kind: Text, handler: Handler, name: Text? = none }
 
-// What to call for a value of one kind. Each list is in calling order.
-pub data Plan<Handler: Owned + Copy> {
-  // Outermost first, which is the most specific. The last one wraps everything below.
-  wrappers: List<Step<Handler>>,
-  // From most specific to least.
-  before: List<Step<Handler>>,
-  // From most specific to least. Only the first is called, and each may fall back on the next.
-  main: List<Step<Handler>>,
-  // From least specific to most.
-  after: List<Step<Handler>>,
-}
+// A handler's name and its wishes.
+pub type Tag = lineups.Tag
 
 pub type Wish = lineups.Wish
 
@@ -46,14 +37,10 @@ UnknownHandler is Shown {
   fn text(self) -> Text { "the kind {@kind} has no {@role.name} handler named {@name}" }
 }
 
-// One kind's handlers in one role, oldest first. It has no lineup until one of them has a name.
-type Slot<Handler: Owned + Copy> { handlers: List<Handler> = [], lineup: Box<Lineup>? = none }
-  claim if @lineup is some(lineup) { lineup.tags.size <= @handlers.size }
-
 // The handlers of one operation, such as "render" or "save". A handler is any value that says what
 // to do, such as a case of your own variant or a named function. Kinds are kept by name, so several
-// operations can share a Hierarchy, and it can go on growing. Each kind has a slot for each role.
-pub type Handlers<Handler: Owned + Copy> { by_kind: Map<Text, [Slot<Handler>; 4]> }
+// operations can share a Hierarchy, and it can go on growing.
+pub type Handlers<Handler: Owned + Copy> { by_kind: Map<Text, Slots<Handler>> }
 
 pub fn Handlers.new() -> Handlers<Handler> {
   claim every kind: Text, role: Role { result.added_to(kind, role).is_empty() }
@@ -168,7 +155,7 @@ pub fn Handlers.remove_all(edit self, name: Str) -> ignorable Int {
   var removed = 0
   for at in 0..@by_kind.size {
     // A slot loses one handler at most, so the sum can't overflow.
-    invariant 0 <= removed <= 4 * at and @by_kind.size == (old @by_kind).size
+    invariant 0 <= removed <= role_count * at and @by_kind.size == (old @by_kind).size
     invariant every i in 0..at, role: Role {
       identical(
         @by_kind.value_at(i)[Int(role)].entries(),
@@ -205,24 +192,6 @@ pub fn Handlers.replace(edit self, kind: Str, role: Role, name: Str, take handle
   slot.handlers[number] = handler
 }
 
-// Returns copies of the handlers that apply to a value of this kind.
-pub fn Handlers.plan(self, kinds: Hierarchy, kind: Str) -> Plan<Handler> fails UnknownKind {
-  claim fails == not kinds.has(kind)
-  claim if succeeds { @follows(result, kinds.order_of(kind)) }
-
-  @plan_along(kinds.order(kind))
-}
-
-// Returns copies of the handlers that apply to a value that has all of these kinds at once. They
-// follow the mix's order, so the kind that's listed first takes precedence.
-pub fn Handlers.mixed_plan(self, kinds: Hierarchy, mix: [Text]) -> Plan<Handler> fails MixRefusal {
-  claim fails == (kinds.mixed_order(mix) fails _)
-  claim if fails refusal { kinds.justifies_for_mix(refusal, mix) }
-  claim if succeeds { @follows(result, kinds.mixed_order(mix)) }
-
-  @plan_along(kinds.mixed_order(mix))
-}
-
 // Returns the handlers that were added to this very kind in a role, most specific first.
 pub fn Handlers.added_to(self, kind: Str, role: Role) -> List<Step<Handler>> {
   spec entries = @entries(kind, role)
@@ -248,124 +217,10 @@ pub fn Handlers.added_to(self, kind: Str, role: Role) -> List<Step<Handler>> {
   }
 
   slots = @by_kind.get(kind) else return []
-  slot = slots[Int(role)]
-  lineup = slot.lineup else return slot.handlers.map(handler => Step { kind, handler })
-  List.filled_by(slot.handlers.size, place => {
-    number = in_range(lineup.number_at(place), slot.handlers.size)
-    Step { kind, handler: slot.handlers[number], name: lineup.name_of(number) }
-  })
-}
-
-fn Handlers.plan_along(self, order: [Text]) -> Plan<Handler> {
-  claim if has_no_repeats(order) { @follows(result, order) }
-
-  var after = @along(order, :after)
-  after.reverse()
-  Plan {
-    wrappers: @along(order, :wrapper),
-    before: @along(order, :before),
-    main: @along(order, :main),
-    after,
-  }
-}
-
-fn Handlers.along(self, order: [Text], role: Role) -> List<Step<Handler>> {
-  claim if has_no_repeats(order) { @is_lined_up(result, order, role) }
-
-  var steps = List<Step<Handler>>()
-  for done, kind in order {
-    // The steps so far are those of the kinds so far.
-    invariant if has_no_repeats(order) { @is_lined_up(steps, order[..done], role) }
-
-    added = @added_to(kind, role)
-
-    // Without this, the proof takes a long search, which fails for some types of handler.
-    proof if has_no_repeats(order) { @lines_up_one_more(steps, order[..=done], role, added) }
-    steps.append(added)
-  }
-
-  steps
-}
-
-fn Handlers.slot(edit self, kind: Str, role: Role) -> edit Slot<Handler> {
-  @by_kind.get_or_insert_by(kind, () => [Slot {}, Slot {}, Slot {}, Slot {}])[Int(role)]
-}
-
-fn Slot.find(self, name: Str) -> Int? {
-  claim if result is some(number) { 0 <= number < @handlers.size }
-
-  lineup = try @lineup
-  in_range(try lineup.find(name), @handlers.size)
-}
-
-fn Slot.add(edit self, take tag: Tag, take handler: Handler) fails Ring {
-  spec earlier = (old self).entries()
-  spec tags = tags_of(earlier) + [old tag]
-
-  proved require not has_name(@tags(), tag.name)
-  claim identical(
-    @entries(),
-    if fails { earlier } else { earlier + [Entry { handler: old handler, tag: old tag }] },
-  )
-
-  claim if succeeds { not (old tag).is_contradictory() }
-  claim if fails ring {
-    ((old tag).clashes_alone(ring.wishes) or is_ring_among(ring.wishes, tags))
-      and ((old tag).is_contradictory() or not can_be_met(tags))
-  } by {
-    prove tags_of(earlier) == lineups.padded((old self).tags(), earlier.size)
-  }
-
-  if @lineup is none { @lineup = Box.of(Lineup.new()) }
-  if edit @lineup is some(lineup) { lineup.add(@handlers.size, tag) }
-  @handlers.push(handler)
-}
-
-fn Slot.remove(edit self, name: Str) -> Int {
-  claim 0 <= result <= 1
-  claim result == Int(has_name(tags_of((old self).entries()), name))
-  claim identical(@entries(), all_but((old self).entries(), name))
-
-  proof @finds_by_name(name)
-  number = @find(name) else return 0
-  if edit @lineup is some(lineup) { lineup.remove(number) }
-  @handlers.remove(number)
-  prove identical(@entries(), (old self).entries().without(number))
-  proof all_but_one((old self).entries(), name, number)
-  1
-}
-
-fn remove_from_each<Handler: Owned + Copy>(edit slots: [Slot<Handler>; 4], name: Str) -> Int {
-  claim 0 <= result <= 4
-  claim result == count_named(old slots, name)
-  claim every i, slot in slots {
-    identical(slot.entries(), all_but((old slots)[i].entries(), name))
-  }
-
-  var removed = 0
-  for done in 0..4 {
-    invariant removed == count_named((old slots)[..done], name)
-
-    removed += slots[done].remove(name)
-  }
-
-  removed
-}
-
-// A user's release checks the indexes in generic code again for its own type of handler, and can't
-// use a Slot's claim to do so. It can use this test, whose panic is ruled out here for every type.
-fn in_range(number: Int, size: Int) -> Int {
-  proved require 0 <= number < size
-  claim 0 <= result < size and result == number
-
-  if number < 0 or number >= size { panic("a lineup only has its slot's handlers") }
-  number
+  slots[Int(role)].steps(kind)
 }
 
 // The claims above are written in terms of these definitions, which are never compiled.
-
-// A handler's name and its wishes.
-pub type Tag = lineups.Tag
 
 // A handler as it was added.
 pub spec data Entry<Handler: Owned + Copy> { handler: Handler, tag: Tag? }
@@ -412,24 +267,4 @@ pub spec fn Handlers.agrees_elsewhere(
     (other == kind and other_role == role)
       or identical(@entries(other, other_role), earlier.entries(other, other_role))
   }
-}
-
-// The plan's lists follow the order, and its after handlers go the opposite way.
-pub spec fn Handlers.follows(self, plan: Plan<Handler>, order: [Text]) -> Bool {
-  @is_lined_up(plan.wrappers, order, :wrapper)
-    and @is_lined_up(plan.before, order, :before)
-    and @is_lined_up(plan.main, order, :main)
-    and @is_lined_up(plan.after.reversed(), order, :after)
-}
-
-// Each kind in the order has just the handlers that were added to it, no other kind has any, and a
-// more specific kind's are never behind a less specific one's.
-pub spec fn Handlers.is_lined_up(self, steps: [Step<Handler>], order: [Text], role: Role) -> Bool {
-  (every kind in order {
-    identical(steps.filter(step => step.kind == kind), @added_to(kind, role))
-  })
-    and (every step in steps { order.has(step.kind) })
-    and every i, later in steps, j in 0..i, a, first in order, b in 0..a {
-      not (steps[j].kind == first and later.kind == order[b])
-    }
 }

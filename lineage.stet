@@ -11,6 +11,8 @@ part clashes
 part handlers
 part laws
 part mixes
+part plans
+part slots
 part proofs/batching
 part proofs/blaming
 part proofs/chaining

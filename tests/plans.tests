@@ -63,7 +63,7 @@ test "plans match a plain model, as kinds and handlers keep arriving" (seed: u64
     Drawn { kinds, accepted, .. } = drawn
     for _ in 0..rng.below(8) {
       kind = accepted.key_at(rng.below(accepted.size))
-      role = Role.all[rng.below(4)]
+      role = Role.all[rng.below(Role.all.size)]
       handlers.add(kinds, kind, role, added.size)
       added.push((role, Step { kind, handler: added.size }))
     }

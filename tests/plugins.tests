@@ -78,7 +78,7 @@ fn draw_names(edit rng: random.Rng) -> List<Text> {
 
 test "plans match a plain model, as handlers come and go" (seed: u64) {
   var rng = random.new(seed), handlers = Handlers<Int>.new(), accepted = List<Added>()
-  roles = [Role.all[rng.below(4)], Role.all[rng.below(4)]]
+  roles = [Role.all[rng.below(Role.all.size)], Role.all[rng.below(Role.all.size)]]
   for handler in 0..50 {
     kind = if rng.below(4) == 0 { "Link" } else { "Node" }
     role = roles[rng.below(2)]
