@@ -43,7 +43,6 @@ UnknownHandler is Shown {
 pub type Handlers<Handler: Owned + Copy> { by_kind: Map<Text, Slots<Handler>> }
 
 pub fn Handlers.new() -> Handlers<Handler> {
-  claim every kind: Text, role: Role { result.added_to(kind, role).is_empty() }
   claim every kind: Text, role: Role { result.entries(kind, role).is_empty() }
 
   Handlers { by_kind: Map() }
@@ -55,23 +54,19 @@ pub fn Handlers.add(edit self, kinds: Hierarchy, kind: Str, role: Role, take han
     fails UnknownKind {
   claim fails == not kinds.has(kind)
   claim if fails { identical(self, old self) }
-  claim if succeeds {
-    identical(
-      @added_to(kind, role),
-      (old self).added_to(kind, role) + [Step { kind, handler: old handler }],
-    )
-  }
-
-  claim every other: Text, other_role: Role {
-    (other == kind and other_role == role)
-      or identical(@added_to(other, other_role), (old self).added_to(other, other_role))
-  }
-
   claim @agrees_elsewhere(old self, kind, role)
   claim if succeeds {
     identical(
       @entries(kind, role),
       (old self).entries(kind, role) + [Entry { handler: old handler, tag: none }],
+    )
+  }
+
+  // The entries only say that it's the newest. This adds that it stands last, and moves no other.
+  claim if succeeds {
+    identical(
+      @added_to(kind, role),
+      (old self).added_to(kind, role) + [Step { kind, handler: old handler }],
     )
   }
 
@@ -238,7 +233,8 @@ pub spec fn all_but<Handler: Owned + Copy>(
   entries.filter(entry => not entry.is_named(name))
 }
 
-// A kind's own handlers in a role, oldest first.
+// A kind's own handlers in a role, oldest first. The calls that edit say what they do to these.
+// What `added_to` returns follows from them, by its own claims and by `same_entries_same_list`.
 pub spec fn Handlers.entries(self, kind: Str, role: Role) -> [Entry<Handler>] {
   slots = @by_kind.get(kind) else return []
   slots[Int(role)].entries()
