@@ -132,6 +132,9 @@ fn Hierarchy.orders_at(self, ids: [Id]) -> List<List<Id>> {
   proved require are_ids(@kinds.keys(), ids)
   claim result == id_orders(self, ids) and c3.can_be_counted(result)
 
+  // With this, a user's proof that `mixed_order` never panics doesn't rest on its lemmas.
+  claim every order in result { are_ids(@kinds.keys(), order) }
+
   orders = ids.map(id => copy @kinds.value_at(id).order)
   proof c3.lists_without_repeats_can_be_counted(orders)
   orders

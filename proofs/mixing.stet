@@ -19,7 +19,7 @@ proof fn merged_mix_is_in_order(hierarchy: Hierarchy, mix: [Text], ids: [Id], me
   require (every kind in mix { hierarchy.has(kind) }), are_by_precedence(hierarchy, ids, mix)
   require is_c3_merge(merged, id_orders(hierarchy, ids))
 
-  claim are_ids(hierarchy.kinds.keys(), merged) and is_c3_merge(order, orders)
+  claim is_c3_merge(order, orders)
   claim if mix.size == 1 { order == hierarchy.order_of(mix[0]) }
   claim every kind in order {
     hierarchy.has(kind) and keeps(order, hierarchy.order_of(kind))
