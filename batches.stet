@@ -59,6 +59,7 @@ fn Hierarchy.declare_each(edit self, batch: [Declaration]) fails Refusal {
     }
 
     @declare(batch[position].kind, batch[position].parents) catch refusal {
+      // The refusal is true of the kinds so far, and this is why it's true of the whole batch.
       proof refusal_is_of_the_batch(old self, self, batch, batch[position], refusal)
       fail refusal
     }
@@ -113,9 +114,8 @@ fn parents_first(batch: [Declaration], positions: Map<Text, Int>) -> List<Int> f
 
   var progress = List.filled(batch.size, Progress.unseen), sorted = List<Int>()
   for start in 0..batch.size {
-    // Between searches, nothing is on a path, and each earlier start has been placed.
+    // Between searches, nothing is on a path.
     invariant is_progress(progress, sorted, [])
-    invariant every position in 0..start { progress[position] == :placed }
 
     if progress[start] != :unseen { continue }
     progress[start] = :on_path

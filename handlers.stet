@@ -151,12 +151,6 @@ pub fn Handlers.remove_all(edit self, name: Str) -> ignorable Int {
   for at in 0..@by_kind.size {
     // A slot loses one handler at most, so the sum can't overflow.
     invariant 0 <= removed <= role_count * at and @by_kind.size == (old @by_kind).size
-    invariant every i in 0..at, role: Role {
-      identical(
-        @by_kind.value_at(i)[Int(role)].entries(),
-        all_but((old @by_kind).value_at(i)[Int(role)].entries(), name),
-      )
-    }
 
     removed += remove_from_each(edit @by_kind.value_at(at), name)
   }

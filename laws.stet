@@ -10,8 +10,9 @@ pub proof fn same_declarations_same_order(smaller: Hierarchy, larger: Hierarchy,
 
   parents = smaller.parents_of(kind)
 
-  // The parents are older, so by induction their orders are the same.
+  // By induction, the parents' orders are the same.
   prove every parent in parents { smaller.order_of(parent) == larger.order_of(parent) } by {
+    // The prover can find this itself, but it's why the induction ends.
     parent_is_older(smaller, kind, parent)
     same_declarations_same_order(smaller, larger, parent)
   }
@@ -19,7 +20,7 @@ pub proof fn same_declarations_same_order(smaller: Hierarchy, larger: Hierarchy,
   // So both orders are C3's merge of the same lists, and there's only one of those.
   prove smaller.lists_for(parents) == larger.lists_for(parents)
   names_follow_c3(smaller, kind)
-  names_follow_c3(larger, kind)
+  names_follow_c3(larger, kind)  // This stays so that both halves of the argument show.
   c3.only_one_merge(
     smaller.lists_for(parents),
     smaller.order_of(kind)[1..],

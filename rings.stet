@@ -41,6 +41,7 @@ pub fn walk_round(waits_for: [Int?], start: Int) -> List<Int> {
 
   var visited = Set<Int>(), number = start
   loop {
+    // The walk never leaves those that wait, so there's always a next one.
     invariant is_held_up(waits_for, number)
     invariant every i in 0..visited.size {
       0 <= visited.key_at(i) < waits_for.size

@@ -46,6 +46,7 @@ fn Slot.add(edit self, take tag: Tag, take handler: Handler) fails Ring {
     ((old tag).clashes_alone(ring.wishes) or is_ring_among(ring.wishes, tags))
       and ((old tag).is_contradictory() or not can_be_met(tags))
   } by {
+    // The lineup speaks of its own tags, which leave out the newest handlers if they have no names.
     prove tags_of(earlier) == lineups.padded((old self).tags(), earlier.size)
   }
 

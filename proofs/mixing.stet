@@ -35,7 +35,6 @@ proof fn merged_mix_is_in_order(hierarchy: Hierarchy, mix: [Text], ids: [Id], me
 
   claim if hierarchy.family_stands_apart(mix) { hierarchy.has_family_first(order, mix) }
 
-  mix_is_named(hierarchy, by_precedence, ids)
   naming_keeps_merge(hierarchy.kinds.keys(), merged, id_orders(hierarchy, ids), orders)
   mix_is_in_order(hierarchy, by_precedence, order)
   family_comes_first(hierarchy, mix, order)

@@ -63,7 +63,6 @@ proof fn reversing_sorts(edges: [SortEdge], size: Int, placed: [Int], order: [In
 
   pigeonhole_in_range(placed, item => item, 0, size)
   pigeonhole(range_list(0, size), item => item, placed)
-  prove placed.size == size
   prove every i, first in order, j, second in order {
     if has_edge(edges, first, second) { i < j }
   } by {

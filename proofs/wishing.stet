@@ -83,10 +83,6 @@ proof fn padding_keeps_best(tags: [Tag?], order: [Int], more_tags: [Tag?], longe
   }
 
   claim is_best_order(longer, more_tags)
-
-  prove every a in 0..longer.size, b in 0..longer.size {
-    must_precede(more_tags, a, b) == must_precede(tags, a, b)
-  }
 }
 
 // Each handler up to `place` is older than the one there, or has to be ahead of a later one of
