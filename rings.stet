@@ -53,7 +53,7 @@ pub fn walk_round(waits_for: [Int?], start: Int) -> List<Int> {
 
     // No number is visited twice.
     proof pigeonhole_in_range(visited.keys(), seen => seen, 0, waits_for.size)
-    if visited.position(number) is some(at) { return visited.into_list()[at..] }
+    if visited.position(number) is some(at) { return visited.keys()[at..] }
     visited.add(number)
     number = waits_for[number] else panic("each waits for one that's waiting too")
   }
