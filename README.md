@@ -1,10 +1,18 @@
 # lineage
 
-Orders the ancestors of kinds that have several parents, by C3 linearization, and puts the wrapping,
-before, main and after handlers that apply to a kind in calling order. It's a Stet package, and does
-no input or output.
+In a plugin system or a document model, a kind of thing often has several parents. A citation is both
+a quote and a link, and each of those is a node. If handlers can be added to any of these kinds, then
+something has to decide which of them run when a citation is saved, and in what order.
 
-Add this folder to your project with `stet add DIR local/lineage`, and then:
+This Stet package decides that. You declare your kinds and add handlers to them, and it returns a
+plan that lists the handlers to call. A more specific kind takes precedence over its ancestors, and a
+shared ancestor's handlers appear just once. If no order is possible, it tells you which declarations
+clash. It does no input or output, and leaves calling the handlers to you.
+
+## A first plan
+
+Add this folder to your project with `stet add DIR local/lineage`. Then put this in src/main.stet,
+and run it with `stet run`.
 
 ```stet
 import local/lineage { Handlers, Hierarchy }
@@ -15,58 +23,89 @@ fn main() {
   kinds.declare("Quote", ["Node"])
   kinds.declare("Link", ["Node"])
   kinds.declare("Citation", ["Quote", "Link"])
-  Console.print(kinds.order("Citation").join(" "))  // Citation Quote Link Node
+  Console.print(kinds.order("Citation").join(" "))
 
+  // These handlers are just texts. Yours can be functions, or cases of your own type.
   var on_save = Handlers<Text>.new()
+  on_save.add(kinds, "Node", :wrapper, "hold the lock")
+  on_save.add(kinds, "Node", :before, "check the size")
   on_save.add(kinds, "Node", :main, "write the node")
+  on_save.add(kinds, "Node", :after, "update the index")
+  on_save.add(kinds, "Quote", :before, "check the author")
   on_save.add(kinds, "Link", :main, "write the address")
-  for step in on_save.plan(kinds, "Citation").main {
-    Console.print(step.handler)  // "write the address", and then "write the node"
-  }
+  on_save.add(kinds, "Link", :after, "fetch a preview")
+  on_save.add(kinds, "Citation", :wrapper, "time the save")
 
-  // A value can have several kinds at once, with no need to declare a kind for the mix.
-  kinds.declare("Draft")
-  on_save.add(kinds, "Draft", :main, "write a draft")
-  Console.print(kinds.mixed_order(["Quote", "Draft"]).join(" "))  // Quote Node Draft
-  Console.print(on_save.mixed_plan(kinds, ["Draft", "Quote"]).main[0].handler)  // "write a draft"
-
-  // A plugin gets ahead of a handler by its name, whichever of the two is added first.
-  on_save.add_named(kinds, "Node", :before, "core", "check the links")
-  on_save.add_named(kinds, "Node", :before, "spell", "check the spelling", ahead_of: ["core"])
-  on_save.replace("Node", :before, "spell", "fix the spelling")
-  Console.print(on_save.plan(kinds, "Citation").before[0].handler)  // "fix the spelling"
-  on_save.remove_all("spell")
-  Console.print(on_save.plan(kinds, "Citation").before[0].handler)  // "check the links"
-
-  kinds.declare("Odd", ["Node", "Link"]) catch refusal {
-    // can't declare Odd(Node, Link): Link(Node) puts Link before its parent Node;
-    // Odd(Node, Link) lists Node before Link
-    Console.print("{refusal}")
-  }
+  plan = on_save.plan(kinds, "Citation")
+  for step in plan.wrappers { Console.print("wrapper: {step.handler} ({step.kind})") }
+  for step in plan.before { Console.print("before: {step.handler} ({step.kind})") }
+  for step in plan.main { Console.print("main: {step.handler} ({step.kind})") }
+  for step in plan.after { Console.print("after: {step.handler} ({step.kind})") }
 }
 ```
 
-[demo/main.stet](demo/main.stet) runs a whole plan, with wrappers and a main handler that falls back.
-It also loads a plugin that overrides the core's handler, and unloads it.
-To build it as tmp/demo: `stet build demo/main.stet -o tmp/demo`.
+It prints the citation's order, from most specific to least, and then its whole plan:
+
+```text
+Citation Quote Link Node
+wrapper: time the save (Citation)
+wrapper: hold the lock (Node)
+before: check the author (Quote)
+before: check the size (Node)
+main: write the address (Link)
+main: write the node (Node)
+after: update the index (Node)
+after: fetch a preview (Link)
+```
+
+A plan is four lists, and this is how to run them:
+
+| List | Order | How to run it |
+|-|-|-|
+| `wrappers` | most specific first | The first is outermost, and the last wraps the three lists below. |
+| `before` | most specific first | Call each. |
+| `main` | most specific first | Call the first, which may fall back on the next. It may be empty. |
+| `after` | least specific first | Call each. |
+
+[demo/main.stet](demo/main.stet) is a program that makes those calls, to render a document. It also
+loads a plugin that overrides the core's handler, and unloads it. Run it in this folder with
+`stet run demo/main.stet`.
+
+The sections below cover [kinds](#kinds), [handlers](#handlers) that plugins can place by name, and
+[mixes](#mixes) of several kinds. Each of their examples goes at the end of the `main` above. After
+them comes [what's proved](#whats-proved) and [what's only tested](#whats-only-tested).
 
 ## Kinds
+
+A `Hierarchy` holds the kinds. It merges the orders of a kind's parents into one by C3 linearization,
+which is the method that Python uses for its classes. So a kind comes before its ancestors, and never
+reverses an order that one of its parents established.
 
 | Call | What it does |
 |-|-|
 | `Hierarchy.new()` | Starts with no kinds. There's no built-in root. |
 | `declare(kind, parents)` | Adds a kind whose parents are declared. An earlier parent takes precedence. |
 | `declare_all(declarations)` | Adds `Declaration { kind, parents }` values in any order, all or none. |
-| `Hierarchy.of(declarations)` | The same, for a new hierarchy. |
+| `Hierarchy.of(declarations)` | Does the same for a new hierarchy. |
 | `order(kind)` | Returns the kind and its ancestors, from most specific to least. |
-| `mixed_order(mix)` | The same, for a list of kinds. See [Mixes](#mixes). |
-| `has(kind)`, `declarations()` | Say what has been declared. |
+| `mixed_order(mix)` | Does the same for a list of kinds. See [Mixes](#mixes). |
+| `has(kind)` | Says whether the kind has been declared. |
+| `declarations()` | Returns the declarations in the order that they were accepted, so parents come first. |
 
-A declaration that can't be added fails with a `Refusal`, which prints as a message. Its cases are
-`:already_declared`, `:repeated_kind`, `:unknown_parent`, `:repeated_parent` and `:clash`. A kind is
-only `:already_declared` if it was there before the call. A batch that uses a new name twice gets
-`:repeated_kind(earlier, later)`, with both declarations. `order`, `add` and `plan` fail with
-`UnknownKind` if their kind isn't declared.
+A declaration that can't be added fails with a `Refusal`, which prints as a message.
+
+```stet
+  kinds.declare("Odd", ["Node", "Link"]) catch refusal { Console.print("{refusal}") }
+```
+
+```text
+can't declare Odd(Node, Link): Link(Node) puts Link before its parent Node; Odd(Node, Link) lists Node before Link
+```
+
+A refusal's cases are `:already_declared`, `:repeated_kind`, `:unknown_parent`, `:repeated_parent`
+and `:clash`. A kind is only `:already_declared` if it was there before the call. A batch that uses
+a new name twice gets `:repeated_kind(earlier, later)`, with both declarations. `order`, `add` and
+`plan` fail with `UnknownKind` if their kind isn't declared.
 
 A `Clash` means that no order is possible, whether parents disagree or a kind inherits from itself.
 Its `declarations()` are the refused one and those that it clashes with, which may be far up the
@@ -83,25 +122,38 @@ any value that can be copied, such as a case of your own variant or a named func
 | Call | What it does |
 |-|-|
 | `add(kinds, kind, role, handler)` | Adds a handler as a `:wrapper`, `:before`, `:main` or `:after`. |
-| `add_named(kinds, kind, role, name, handler, ahead_of, behind)` | The same, with a name. The last two are lists of names, and can be left out. |
+| `add_named(kinds, kind, role, name, handler, ahead_of, behind)` | Adds a handler with a name. The last two are lists of names, and can be left out. |
 | `remove(kind, role, name)` | Removes a named handler, and returns how many went: 0 or 1. |
 | `remove_all(name)` | Removes that name from every kind and role, and returns how many went. |
 | `replace(kind, role, name, handler)` | Swaps a named handler's value, or fails with `UnknownHandler`. |
 | `plan(kinds, kind)` | Returns the `Plan` for a value of that kind. |
-| `mixed_plan(kinds, mix)` | The same, for a value that has each kind in a list. |
+| `mixed_plan(kinds, mix)` | Returns the `Plan` for a value that has each kind in a list. |
 | `added_to(kind, role)` | Returns a kind's own handlers in one role, most specific first. |
 
-A plan is four lists of `Step { kind, handler, name }`, where `name` is none if the handler has none.
-You make the calls:
-
-| List | Order | How to run it |
-|-|-|-|
-| `wrappers` | most specific first | The first is outermost, and the last wraps the three lists below. |
-| `before` | most specific first | Call each. |
-| `main` | most specific first | Call the first, which may fall back on the next. It may be empty. |
-| `after` | least specific first | Call each. |
+Each item in a plan's lists is a `Step { kind, handler, name }`, where `name` is none if the handler
+has none. Several handlers can share a kind and a role, and the one that was added first then counts
+as more specific, unless a wish says otherwise.
 
 ### Names and wishes
+
+A plugin can get ahead of another's handler by its name, whichever of the two is added first. A named
+handler can also be replaced or removed.
+
+```stet
+  on_save.add_named(kinds, "Citation", :before, "core", "check the source")
+  on_save.add_named(kinds, "Citation", :before, "spell", "check the spelling", ahead_of: ["core"])
+  Console.print(on_save.plan(kinds, "Citation").before[0].handler)
+  on_save.replace("Citation", :before, "spell", "fix the spelling")
+  Console.print(on_save.plan(kinds, "Citation").before[0].handler)
+  on_save.remove_all("spell")
+  Console.print(on_save.plan(kinds, "Citation").before[0].handler)
+```
+
+```text
+check the spelling
+fix the spelling
+check the source
+```
 
 A name is any text, and is unique within one kind and role, so a plugin can use its own everywhere.
 
@@ -131,6 +183,18 @@ that name is absent.
 
 A mix is the list of kinds of a value that has several at once. `mixed_order` returns its order, and
 `mixed_plan` returns the plan that follows that order. Neither declares anything.
+
+```stet
+  kinds.declare("Draft")
+  on_save.add(kinds, "Draft", :main, "write a draft")
+  Console.print(kinds.mixed_order(["Quote", "Draft"]).join(" "))
+  Console.print(on_save.mixed_plan(kinds, ["Draft", "Quote"]).main[0].handler)
+```
+
+```text
+Quote Node Draft
+write a draft
+```
 
 The list is first put in order of precedence. Its kinds are taken from left to right, leaving out
 repeats. One that has any of its own ancestors among those already taken goes just before the first
@@ -165,6 +229,8 @@ prints as a message. It's the first that applies of:
 | `:clash(mix, demands)` | The kinds' orders disagree, as those of `Citation(Quote, Link)` and `Bookmark(Link, Quote)` do. The `demands` go round in a ring, as in a `Clash`, and `mix` is the list as it was given. |
 
 ## What's proved
+
+Stet's prover has shown that these hold for every input, within the limits that follow them.
 
 Orders:
 - A kind's order starts with the kind, and has each of its ancestors once and nothing else.
@@ -214,7 +280,7 @@ Mixes:
   ancestors come before all the kinds that are there only because of ones that are later in it.
 - The first kind, its listed descendants and all their ancestors come before every other kind, so
   long as no other listed kind is one of them or inherits from one. So Locked stays ahead of Draft in
-  Locked, Draft, Sealed, however many more of its stricter forms are listed.
+  Locked, Draft, Sealed, however many more of its descendants are listed.
 - Leaving out a repeat never changes the order or the plan, or whether the mix is refused.
 - A mix's plan follows that order, just as a kind's plan follows the kind's, and fails just when the
   order does.
@@ -249,8 +315,10 @@ Every call ends, and none panics.
 - A clash isn't always the smallest. Its ring is real, but fewer of its declarations may make
   another. A `:merged` demand doesn't name the ancestors that swayed C3's choice.
 
+### Proofs in your own project
+
 The package says `must not panic`, so `stet add` and your first `stet prove` each spend some seconds
-proving that again, or about half a minute if you use named handlers. `stet add` still counts four
+proving that again, or about half a minute if you use named handlers. `stet add` still counts three
 loops that "may not terminate", since they're in private modules, which can't say `must terminate`
 themselves. They're proved to end. You can rely on that by `claim terminates` on a function that
 calls the package, but Stet refuses `must terminate` on your whole program, since that doesn't use
@@ -259,25 +327,25 @@ the package's proofs. It also refuses `must not panic` in code that calls the pa
 
 ## What's only tested
 
-- That the rule of choice above is what others mean by C3. Orders are compared with a textbook
-  version, and with Python's on 40,000 random declarations.
-- The words of each message, and the name in an `UnknownKind`.
-- Which problem is reported if a declaration or a batch has several.
-- That a clash explains each inherited order of two kinds by as few declarations as it can, where
+Tests check the following, but no proof does.
+
+- The rule of choice above is what others mean by C3. Orders are compared with a textbook version,
+  and with Python's on 40,000 random declarations.
+- Each message has the right words, and an `UnknownKind` has the right name.
+- If a declaration or a batch has several problems, the expected one is reported.
+- A clash explains each inherited order of two kinds by as few declarations as it can, where
   declarations alone force that order. So parents that are listed far apart make one demand.
-- That a mix's order is each kind with its ancestors in turn, by precedence and less repeats, whenever
-  that keeps every kind's own order. And that it's what a kind with those parents would get, unless
-  one of them is another's ancestor.
-- That a stricter form of any listed kind, put anywhere after it, changes the order of no others,
-  unless the kind has another descendant in the list.
-- That a repeat in a mix takes about as long as looking up its name.
-- That a ring of wishes starts at the refused handler.
-- That `declarations()` is in the order in which they were accepted.
-- Handlers of other types, such as texts and functions.
-- That the package can be added to another project and released there, and that a caller's
-  `claim never panics` is proved there. After you change a proof, run
-  [slow/added_to_a_project.sh](slow/added_to_a_project.sh) and
-  [slow/callers_never_panic.sh](slow/callers_never_panic.sh), which `stet test --scripts` leaves out.
+- A mix's order is each kind with its ancestors in turn, by precedence and less repeats, whenever
+  that keeps every kind's own order. It's also what a kind with those parents would get, unless one
+  of them is another's ancestor.
+- A new child of any listed kind, put anywhere after it, changes the order of no others, unless the
+  kind has another descendant in the list.
+- A repeat in a mix takes about as long as looking up its name.
+- A ring of wishes starts at the refused handler.
+- `declarations()` is in the order in which they were accepted.
+- Handlers of other types, such as texts and functions, work as Ints do.
+- The package can be added to another project and released there, where this page's examples print
+  what's shown. A caller's `claim never panics` is proved there too.
 
 ## Size
 
@@ -299,3 +367,7 @@ every kind that has had a handler.
 
 Plans aren't cached, so keep one that you use often. It won't show later changes to the handlers, so
 ask for it again after you load or unload a plugin.
+
+## Changing the package
+
+[AGENTS.md](AGENTS.md) says where things are, and what to run after a change.

@@ -1,5 +1,5 @@
 #!/bin/sh
-# Adds the package to a new project, and releases the README's example there. That proves again
+# Adds the package to a new project, and releases the README's examples there. That proves again
 # what `must not panic` rests on, without proofs/found, so it finds a proof that only passes here.
 set -eu
 
@@ -13,16 +13,10 @@ stet add "$package" local/lineage > report.txt 2>&1 || { cat report.txt; exit 1;
 cat report.txt
 if grep -q panic report.txt; then exit 1; fi
 
-sed -n '/^```stet$/,/^```$/{/^```/!p;}' "$package/README.md" > src/main.stet
+blocks() { sed -n "/^\`\`\`$1\$/,/^\`\`\`\$/p" "$package/README.md" | grep -v '^```'; }
+
+# The later examples go at the end of the first one's main, so its closing brace moves after them.
+{ blocks stet | grep -vx '}'; echo '}'; } > src/main.stet
 stet release
 out/main > output.txt
-diff - output.txt <<'END'
-Citation Quote Link Node
-write the address
-write the node
-Quote Node Draft
-write a draft
-fix the spelling
-check the links
-can't declare Odd(Node, Link): Link(Node) puts Link before its parent Node; Odd(Node, Link) lists Node before Link
-END
+blocks text | diff - output.txt
